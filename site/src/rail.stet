@@ -1,0 +1,93 @@
+// The ring heaters, and the rail that they ride on. Lengths are in cells, from the slab's left end.
+import shading { clamp, mix }
+import ./cells { columns }
+import ./tempo { step_seconds }
+
+pub const most_rings = 5
+
+// Rings start and finish this far beyond the slab's ends, where they melt nothing.
+pub const overrun: F32 = 12
+const finish = F32(columns) + overrun
+
+// The carriages bump into each other at this distance.
+const spacing: F32 = 10
+const reach: F32 = 9
+
+// A ring that's pulled faster than this would pass without melting anything, so it lags behind.
+const top_speed: F32 = 26
+
+// `speed` is the motor's, in cells a second, and `band` is how wide a ring melts if it stands
+// still.
+pub data Settings { speed: F32, band: F32 }
+
+// `power` rises from 0.0 to 1.0 as a new ring warms up.
+pub data Ring { x: F32, speed: F32 = 0, power: F32 = 0, is_held: Bool = false }
+
+// The rings are in order from left to right. `hand` is where the held one is being pulled to.
+pub type Rail { pub readonly rings: List<Ring> = [], pub readonly hand: F32 = 0 }
+
+pub fn Rail.new() -> Rail { Rail {} }
+
+// How far the last ring has got from the start.
+pub fn Rail.head_start(self) -> F32 { (@rings.first()?.x else finish) + overrun }
+
+pub fn Rail.can_send(self) -> Bool { @rings.size < most_rings and @head_start() >= spacing }
+
+// Starts a ring from the left end, if there's room for one.
+pub fn Rail.send(edit self) {
+  if @can_send() { @rings.insert(0, Ring { x: -overrun }) }
+}
+
+// Takes hold of the ring at x. If there's none it closes a new one round the slab, or takes the
+// nearest if they're all in use.
+pub fn Rail.grab(edit self, x: F32) {
+  @let_go()
+  @pull(x)
+  hand = @hand
+  if @rings.size < most_rings and @rings.all(ring => (ring.x - hand).abs() > reach) {
+    @rings.insert(@rings.count(ring => ring.x < hand), Ring { x: hand })
+  }
+
+  var nearest = 0
+  for index, ring in @rings {
+    if (ring.x - hand).abs() < (@rings[nearest].x - hand).abs() { nearest = index }
+  }
+
+  @rings[nearest].is_held = true
+}
+
+pub fn Rail.pull(edit self, x: F32) { @hand = clamp(x, -overrun, finish) }
+
+// The motor takes over a ring that's let go.
+pub fn Rail.let_go(edit self) {
+  for edit ring in @rings { ring.is_held = false }
+}
+
+pub fn Rail.step(edit self, motor_speed: F32) {
+  for edit ring in @rings {
+    wanted = if ring.is_held {
+      clamp((@hand - ring.x) * 3, -top_speed, top_speed)
+    } else {
+      motor_speed
+    }
+
+    ring.speed = mix(ring.speed, wanted, 0.2)
+    ring.x += ring.speed * step_seconds
+    ring.power = min(ring.power + 2 * step_seconds, 1)
+  }
+
+  @keep_apart()
+  @rings.retain(ring => ring.is_held or ring.x < finish)
+}
+
+// The held ring shoves the others out of its way.
+fn Rail.keep_apart(edit self) {
+  anchor = @rings.find_where(ring => ring.is_held) else 0
+  for index in anchor + 1..@rings.size {
+    @rings[index].x = max(@rings[index].x, @rings[index - 1].x + spacing)
+  }
+
+  for index in reverse 0..anchor {
+    @rings[index].x = min(@rings[index].x, @rings[index + 1].x - spacing)
+  }
+}

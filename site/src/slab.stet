@@ -3,6 +3,7 @@
 import random
 import ./cells { Cell, Hop, Place, cell_count, columns, rows, steps_per_cell }
 import ./impurity { Kind }
+import ./pools { moved_only_through_melt }
 
 pub data Speck { kind: Kind, place: Place }
 
@@ -57,6 +58,7 @@ pub fn Slab.move(edit self, id: Size, hop: Hop) {
   }
 
   claim @molten == old @molten
+  claim moved_only_through_melt(old self, @specks)
 
   from = @specks[id].place
   landing = from.after(hop) else return

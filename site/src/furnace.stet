@@ -1,0 +1,49 @@
+// A slab and its heat. Each step stirs the melt, and then melts what's hot and freezes what's cold.
+import ./cells { cell_count }
+import ./currents
+import ./dice { Dice }
+import ./freezing
+import ./heat { Heat }
+import ./pools { moved_only_through_melt }
+import ./rail { Ring }
+import ./slab { Slab }
+import ./tempo { step_seconds }
+
+// `freezes` says how many times each cell has refrozen.
+pub type Furnace {
+  pub readonly slab: Slab,
+  pub readonly heat: Heat,
+  pub readonly freezes: List<u32>,
+  dice: Dice,
+  steps: u32 = 0,
+} where freezes.size == cell_count
+
+pub fn Furnace.new(seed: Int) -> Furnace {
+  Furnace {
+    slab: Slab(seed),
+    heat: Heat(),
+    freezes: List.filled(cell_count, u32(0)),
+    dice: Dice(seed),
+  }
+}
+
+// A pass is one whole slab's worth of refreezing, however the rings shared it.
+pub fn Furnace.passes(self) -> Int { @freezes.sum(count => Int(count)) / cell_count }
+
+pub fn Furnace.step(edit self, rings: [Ring], band: F32) {
+  claim moved_only_through_melt(old @slab, @slab.specks)
+  claim every cell in 0..cell_count { @slab.molten[cell] == @heat.melts(cell) }
+
+  @steps = @steps +% 1
+  @heat.step(rings, band)
+  currents.stir(edit @slab, @heat, F32(@steps) * step_seconds, edit @dice)
+  freezing.segregate(edit @slab, @heat, freezing.is_surging(@steps), edit @dice)
+  @melt_and_freeze()
+}
+
+fn Furnace.melt_and_freeze(edit self) {
+  for cell in 0..cell_count {
+    if @slab.molten[cell] and not @heat.melts(cell) { @freezes[cell] += 1 }
+    @slab.set_molten(cell, @heat.melts(cell))
+  }
+}

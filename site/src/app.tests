@@ -1,0 +1,33 @@
+import test_tabs { open_tab, wait }
+import ./viewer { Viewer, is_dark, is_green, is_pink, is_yellow }
+
+with test_tabs
+
+test "a browser with no GPU is told so" {
+  expect open_tab("/").is_visible("This page needs a browser that has WebGPU.")
+}
+
+test "the page opens on a cloudy slab with specks of three colors, and a band melting its left end" {
+  set_time_limit(2m)
+  viewer = Viewer()
+  viewer.look_after(1s)
+  expect viewer.sees_melt(6.0) and not viewer.sees_melt(30.0)
+  expect not is_dark(viewer.color(90.0, 1.0)) and is_dark(viewer.color(90.0, -3.0))
+  expect not is_dark(viewer.color(90.0, 23.0)) and is_dark(viewer.color(90.0, 27.0))
+
+  colors = viewer.across(30.0, 110.0, 9.0) + viewer.across(30.0, 110.0, 15.0)
+  expect colors.any(is_green) and colors.any(is_pink) and colors.any(is_yellow)
+}
+
+test "a press melts a band, which follows a drag and outlasts the loss of the GPU" {
+  set_time_limit(2m)
+  viewer = Viewer()
+  viewer.press_at(80.0)
+  viewer.look_after(1s)
+  expect viewer.sees_melt(80.0) and not viewer.sees_melt(100.0)
+
+  viewer.point_at(100.0)
+  viewer.tab.lose_gpu(missing_for: 1s)
+  viewer.look_after(5s)
+  expect viewer.sees_melt(100.0) and not viewer.sees_melt(80.0)
+}

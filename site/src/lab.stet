@@ -1,0 +1,12 @@
+// The page's state: the world, and what the person has chosen.
+import ./rail { Settings }
+import ./world { World }
+
+pub var world = World(Random.below(1_000_000))
+pub var settings = Settings { speed: 6, band: 12 }
+
+pub fn step() { @world.step(@settings) }
+
+pub fn grab(x: F32) { @world.grab(x) }
+pub fn pull(x: F32) { @world.pull(x) }
+pub fn let_go() { @world.let_go() }

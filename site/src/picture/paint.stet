@@ -1,0 +1,55 @@
+// The colors and shapes that the whole picture shares.
+import shading { Quad, Rgb, Vec2, cos, noise, rgb, saturate, smoothstep, vec2 }
+import ../impurity { Kind }
+
+pub const ember = rgb(1, 0.24, 0.03)
+pub const ice = rgb(0.3, 0.65, 1)
+
+// style.css has the same colors, for the legend.
+pub table color_of(kind: Kind) -> Rgb {
+  :copper  => rgb(0.02, 0.85, 0.5)
+  :gallium => rgb(1, 0.14, 0.55)
+  :boron   => rgb(1, 0.75, 0.05)
+}
+
+// What a shader needs to know about the frame. `pixel` is the width of one, in cells.
+pub data Brush { time: F32, pixel: F32 }
+
+// How much of a pixel a shape covers, given the distance to its outline, which is negative inside.
+pub fn Brush.cover(self, distance: F32) -> F32 { saturate(0.5 - distance / @pixel) }
+
+// A line that's thinner than a pixel is drawn fainter, so that it doesn't flicker.
+pub fn Brush.line(self, distance: F32, width: F32) -> F32 {
+  @cover(distance.abs() - max(width, @pixel) / 2) * min(width / @pixel, 1)
+}
+
+// The distance to a rectangle with round corners, from a point at this offset from its center.
+pub fn to_box(offset: Vec2, half_size: Vec2, rounding: F32) -> F32 {
+  beyond = offset.abs() - half_size + rounding
+  beyond.max(Vec2.zero()).length() + min(max(beyond.x, beyond.y), 0) - rounding
+}
+
+pub fn quad_between(top_left: Vec2, bottom_right: Vec2) -> Quad {
+  Quad.rectangle((top_left + bottom_right) / 2, bottom_right - top_left, 0)
+}
+
+// This is 1.0 at 0.0, and has almost faded away by twice `width`.
+pub fn bell(x: F32, width: F32) -> F32 { (-(x * x) / (width * width)).exp() }
+
+// Noise at three scales, each of them turned to hide its grid.
+pub fn clouds(at: Vec2) -> F32 {
+  noise(at) * 0.55
+    + noise(at.rotate(vec2(1.7, 1.3))) * 0.3
+    + noise(at.rotate(vec2(2.1, 4.4))) * 0.15
+}
+
+// Goes once round the colors as `phase` rises by 1.0.
+pub fn rainbow(phase: F32) -> Rgb {
+  (rgb(phase, phase - 0.33, phase - 0.67) * 6.283).map(cos) * 0.5 + 0.5
+}
+
+// The light that hot matter gives off: dull red below the melting point, and orange above it.
+pub fn incandescence(temperature: F32) -> Rgb {
+  rgb(0.5, 0.025, 0.004) * smoothstep(0.1, 1.2, temperature)
+    + rgb(0.75, 0.24, 0.012) * smoothstep(0.9, 2.4, temperature)
+}

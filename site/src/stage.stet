@@ -1,0 +1,71 @@
+// The canvas: it passes the pointer to the world, steps it at a steady rate, and draws it.
+import browser
+import gpu
+import graphics
+import shading { Vec2, vec2 }
+import ./lab
+import ./picture/layout
+import ./picture/picture { Picture }
+import ./tempo
+
+var screen: HTMLCanvasElement? = none
+var has_gpu: Bool? = none
+
+// A browser may take its GPU away, as after a long sleep, and then have none for a while. The world
+// keeps nothing there, so it goes on from where it was.
+task find_gpu {
+  loop {
+    @has_gpu = await gpu.start()
+    if @has_gpu == true {
+      await gpu.lost()
+      @has_gpu = none
+    }
+
+    await sleep(2s)
+  }
+}
+
+task play {
+  run while @has_gpu == true and @screen is some(canvas)
+
+  var picture = Picture(lab.world)
+  start = await Window.next_frame()
+  var last_frame = start, steps_due = 0.25
+  loop {
+    now = await Window.next_frame()
+
+    // A hidden tab gets no frames, so the gap is limited.
+    steps_due = min(steps_due + (now - last_frame) / 1000.0 * F64(tempo.steps_per_second), 6.25)
+    last_frame = now
+    while steps_due >= 1.0 {
+      lab.step()
+      steps_due -= 1.0
+    }
+
+    graphics.resize_to_display(canvas)
+    picture.draw(canvas, lab.world, F32((now - start) / 1000.0))
+  }
+}
+
+fn place_in_scene(event: PointerEvent) -> Vec2 {
+  size = vec2(F32(max(event.width, 1.0)), F32(max(event.height, 1.0)))
+  camera = layout.camera(size)
+  camera.top_left + vec2(F32(event.x), F32(event.y)) / size * camera.size
+}
+
+pub view Stage() {
+  <div class="stage">
+    <canvas
+      role="img"
+      aria-label="A slab of crystal, speckled with impurities, and the ring heaters that melt it. Press on it and drag to guide a ring."
+      on.mount={@screen = element}
+      on.pointerdown={lab.grab(place_in_scene(event).x)}
+      on.pointermove={lab.pull(place_in_scene(event).x)}
+      on.pointerup={lab.let_go()}
+      on.pointercancel={lab.let_go()}
+    ></canvas>
+    if @has_gpu == false {
+      <p class="alert warning">"This page needs a browser that has WebGPU."</p>
+    }
+  </div>
+}

@@ -1,0 +1,62 @@
+// Helpers for the tests that look at the page. Places are in cells from the slab's top left corner,
+// and are worked out here without the page's own layout.
+import test_tabs { BrowserTab, TestColor, css, open_blank_tab, wait }
+
+pub type Viewer { pub tab: BrowserTab, left: F64, top: F64, scale: F64 }
+
+pub fn Viewer.new(width: Int = 900, height: Int = 640) -> Viewer {
+  tab = open_blank_tab()
+  tab.add_gpu()
+  tab.resize(width, height)
+  tab.visit("/")
+  tab.set_gpu_drawing(false)
+  tab.set_frame_rate(10)
+  box = tab.bounding_box(css("canvas"))
+  scale = min(box.width / 144.0, box.height / 80.0)
+  Viewer { tab, scale, left: box.width / 2.0 - 60.0 * scale, top: box.height / 2.0 - 25.0 * scale }
+}
+
+// Drawing is slow in a test, so this draws only the last frame of that time.
+pub fn Viewer.look_after(self, time: Duration) {
+  wait(time - 100ms)
+  @tab.set_gpu_drawing(true)
+  wait(100ms)
+  @tab.set_gpu_drawing(false)
+}
+
+pub fn Viewer.point_at(self, x: F64, y: F64 = 12.0) {
+  @tab.point_at(css("canvas"), @left + x * @scale, @top + y * @scale)
+}
+
+pub fn Viewer.press_at(self, x: F64, y: F64 = 12.0) {
+  @point_at(x, y)
+  @tab.pointer_down()
+}
+
+pub fn Viewer.color(self, x: F64, y: F64) -> TestColor {
+  @tab.color_at(css("canvas"), @left + x * @scale, @top + y * @scale)
+}
+
+// Every pixel along a level line.
+pub fn Viewer.across(self, from_x: F64, to_x: F64, y: F64) -> List<TestColor> {
+  pixels = ((to_x - from_x) * @scale).to_int_clamped(1, 2000)
+  List.filled_by(pixels, k => @color(from_x + F64(k) / @scale, y))
+}
+
+// Every pixel down an upright line.
+pub fn Viewer.down(self, x: F64, from_y: F64, to_y: F64) -> List<TestColor> {
+  pixels = ((to_y - from_y) * @scale).to_int_clamped(1, 2000)
+  List.filled_by(pixels, k => @color(x, from_y + F64(k) / @scale))
+}
+
+// Specks are scattered over the melt, so this goes by a good share of the pixels.
+pub fn Viewer.sees_melt(self, x: F64) -> Bool {
+  colors = @down(x, 3.0, 8.0)
+  colors.count(is_orange) * 4 > colors.size
+}
+
+pub fn is_orange(c: TestColor) -> Bool { c.r > 150 and c.r > c.g + 40 and c.g > c.b }
+pub fn is_dark(c: TestColor) -> Bool { c.r + c.g + c.b < 170 }
+pub fn is_green(c: TestColor) -> Bool { c.g > 150 and c.g > c.r + 50 and c.g > c.b }
+pub fn is_pink(c: TestColor) -> Bool { c.r > 170 and c.r > c.g + 50 and c.b > c.g + 20 }
+pub fn is_yellow(c: TestColor) -> Bool { c.r > 170 and c.g > c.r - 40 and c.g > c.b + 60 }

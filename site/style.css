@@ -2,7 +2,7 @@
 @palette { color: #ff9a4d; gray: cool }
 
 body { background: #070a12; }
-main { display: flex; flex-direction: column; min-height: 100dvh; }
+main { background: none; display: flex; flex-direction: column; min-height: 100dvh; }
 main > header { display: flex; align-items: center; gap: 0.25rem 1.5rem; padding: 0.75rem 1.5rem 0.25rem; }
 h1 { margin: 0; font: 400 1.5rem/1.2 Georgia, serif; color: #dcecff; white-space: nowrap; }
 

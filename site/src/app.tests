@@ -1,5 +1,5 @@
-import test_tabs { open_tab, wait }
-import ./viewer { Viewer, is_dark, is_green, is_pink, is_yellow }
+import test_tabs { open_tab }
+import ./viewer { Viewer, is_dark, is_green, is_orange, is_pink, is_red, is_yellow }
 
 with test_tabs
 
@@ -30,4 +30,20 @@ test "a press melts a band, which follows a drag and outlasts the loss of the GP
   viewer.tab.lose_gpu(missing_for: 1s)
   viewer.look_after(5s)
   expect viewer.sees_melt(100.0) and not viewer.sees_melt(80.0)
+}
+
+test "a ring hangs from the rail, and its lamp turns red while it's hurried" {
+  set_time_limit(2m)
+  viewer = Viewer()
+  viewer.press_at(50.0)
+  viewer.look_after(1s)
+  expect is_green(viewer.color(50.0, -10.5))
+  expect viewer.across(44.0, 56.0, 27.0).any(is_orange)
+  expect not viewer.across(64.0, 76.0, 27.0).any(is_orange)
+
+  // At its top speed, it covers 24 of these cells in the first second.
+  viewer.point_at(115.0)
+  viewer.look_after(1s)
+  expect is_red(viewer.color(74.0, -10.5))
+  expect viewer.color(115.0, -10.5).r > 200
 }

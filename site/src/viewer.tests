@@ -60,3 +60,4 @@ pub fn is_dark(c: TestColor) -> Bool { c.r + c.g + c.b < 170 }
 pub fn is_green(c: TestColor) -> Bool { c.g > 150 and c.g > c.r + 50 and c.g > c.b }
 pub fn is_pink(c: TestColor) -> Bool { c.r > 170 and c.r > c.g + 50 and c.b > c.g + 20 }
 pub fn is_yellow(c: TestColor) -> Bool { c.r > 170 and c.g > c.r - 40 and c.g > c.b + 60 }
+pub fn is_red(c: TestColor) -> Bool { c.r > 200 and c.g < 120 and c.b < 120 }

@@ -42,10 +42,10 @@ pub fn color_at(at: Vec2, here: Sample, from: F32, to: F32, brush: Brush) -> Rgb
 
 // `depth` is the distance in from the outline.
 fn solid(at: Vec2, here: Sample, depth: F32, brush: Brush) -> Rgb {
-  dirt = here.haze.x + here.haze.y + here.haze.z
-  cloudiness = (1 - exp(-dirt * 1.5)) * smoothstep(0, 0.45, dirt)
-  milk = tint(here.haze).mix(rgb(0.6, 0.62, 0.75), 0.6 * exp(-dirt * 0.2))
-    * (0.16 + 0.2 * clouds(at * 0.25))
+  dirt = here.dirt()
+  cloudiness = (1 - exp(-dirt * 1.5)) * smoothstep(0, 0.9, dirt)
+  milk = tint(here.haze).mix(rgb(0.75, 0.68, 1), 0.85 * exp(-dirt * 0.2))
+    * (0.1 + 0.3 * clouds(at * 0.25))
   body = glass(at, brush).mix(milk, cloudiness) * mix(grains(at, brush), 1, here.regrown)
 
   // The edges are beveled, and the light comes from above.

@@ -60,3 +60,5 @@ pub fn Fields.at(self, at: Vec2) -> Sample {
   cell = @cells.sample(at / slab_size)
   Sample { temperature: cell.r, regrown: cell.g, haze: @haze.sample(at / slab_size).xyz() }
 }
+
+pub fn Sample.dirt(self) -> F32 { @haze.x + @haze.y + @haze.z }

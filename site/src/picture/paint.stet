@@ -1,15 +1,16 @@
 // The colors and shapes that the whole picture shares.
-import shading { Quad, Rgb, Vec2, cos, noise, rgb, saturate, smoothstep, vec2 }
+import shading { Quad, Rgb, Rgba, Vec2, cos, noise, rgb, saturate, smoothstep, vec2 }
 import ../impurity { Kind }
 
 pub const ember = rgb(1, 0.24, 0.03)
 pub const ice = rgb(0.3, 0.65, 1)
+pub const steel = rgb(0.11, 0.135, 0.19)
 
 // style.css has the same colors, for the legend.
 pub table color_of(kind: Kind) -> Rgb {
-  :copper  => rgb(0.02, 0.85, 0.5)
-  :gallium => rgb(1, 0.14, 0.55)
-  :boron   => rgb(1, 0.75, 0.05)
+  :copper  => rgb(0.01, 0.8, 0.4)
+  :gallium => rgb(1, 0.09, 0.55)
+  :boron   => rgb(1.3, 0.8, 0.03)
 }
 
 // What a shader needs to know about the frame. `pixel` is the width of one, in cells.
@@ -50,6 +51,14 @@ pub fn rainbow(phase: F32) -> Rgb {
 
 // The light that hot matter gives off: dull red below the melting point, and orange above it.
 pub fn incandescence(temperature: F32) -> Rgb {
-  rgb(0.5, 0.025, 0.004) * smoothstep(0.1, 1.2, temperature)
-    + rgb(0.75, 0.24, 0.012) * smoothstep(0.9, 2.4, temperature)
+  rgb(0.36, 0.016, 0.003) * smoothstep(0.1, 1.2, temperature)
+    + rgb(0.6, 0.14, 0.006) * smoothstep(0.9, 2.4, temperature)
 }
+
+// Shades a polished rod. `across` runs from -1.0 on its lit side to 1.0 on the other.
+pub fn metal(color: Rgb, across: F32) -> Rgb {
+  color * (0.12 + 0.55 * bell(across + 0.2, 0.6) + 1.6 * bell(across + 0.5, 0.17))
+}
+
+// Lays one premultiplied color over another.
+pub fn over(front: Rgba, back: Rgba) -> Rgba { front + back * (1 - front.a) }

@@ -2,10 +2,14 @@
 import browser
 import gpu
 import graphics { Frame }
-import shading { black, vec2 }
+import shading { transparent, vec2 }
+import ../rail { Settings }
 import ../world { World }
+import ./bench
+import ./coils
 import ./crystal
 import ./fields { Fields }
+import ./glow
 import ./layout
 import ./paint { Brush }
 import ./specks { Dot }
@@ -15,7 +19,13 @@ pub type Picture { dots: List<Dot> }
 
 pub fn Picture.new(world: World) -> Picture { Picture { dots: specks.dots_of(world.furnace.slab) } }
 
-pub fn Picture.draw(edit self, canvas: HTMLCanvasElement, world: World, time: F32) {
+pub fn Picture.draw(
+  edit self,
+  canvas: HTMLCanvasElement,
+  world: World,
+  settings: Settings,
+  time: F32,
+) {
   specks.follow(edit @dots, world.furnace.slab)
   dots = gpu.Buffer.of(@dots)
 
@@ -23,9 +33,14 @@ pub fn Picture.draw(edit self, canvas: HTMLCanvasElement, world: World, time: F3
   camera = layout.camera(vec2(F32(frame.width), F32(frame.height)))
   brush = Brush { time, pixel: camera.size.y / F32(frame.height) }
   fields = Fields(edit frame, world.furnace, dots)
-  frame.render_to_screen(black, (edit pass) => {
+  scene = frame.render_to_texture(frame.width, frame.height, transparent, (edit pass) => {
     pass.camera = camera
+    bench.draw(edit pass, fields, brush)
+    coils.draw_behind(edit pass, world.rail, settings.band, brush)
     crystal.draw(edit pass, fields, brush)
     specks.draw(edit pass, dots, brush)
+    coils.draw_in_front(edit pass, world.rail, settings.band, brush)
   })
+
+  glow.present(frame, scene, camera.size)
 }

@@ -1,7 +1,7 @@
 // Every speck of impurity is drawn where it really is. Those that are moving have tails.
 import gpu
 import graphics { RenderPass }
-import shading { Quad, Rgba, Vec2, mix, random, saturate, vec2, white }
+import shading { Quad, Rgba, Vec2, mix, random, saturate, vec2 }
 import ../cells { Place, steps_per_cell }
 import ../impurity { Kind }
 import ../slab { Slab }
@@ -48,6 +48,6 @@ fn Dot.color_at(self, at: Vec2, brush: Brush) -> Rgba {
   back = @tail - @head
   along = saturate((at - @head).dot(back) / (back.length_squared() + 0.05))
   distance = (at - @head - back * along).length() - @radius * (1 - 0.6 * along)
-  color = color_of(@kind).mix(white, 0.04 + 0.08 * @glow) * mix(1.3, 2.4, @glow)
+  color = color_of(@kind) * mix(1.3, 1.9, @glow)
   color.with_alpha(brush.cover(distance) * (1 - 0.8 * along))
 }

@@ -10,3 +10,21 @@ h1 { margin: 0; font: 400 1.5rem/1.2 Georgia, serif; color: #dcecff; white-space
 .stage canvas { position: absolute; inset: 0; width: 100%; height: 100%; touch-action: pan-y; cursor: grab; }
 .stage canvas:active { cursor: grabbing; }
 .stage .alert { position: absolute; inset: 40% auto auto 50%; translate: -50%; }
+.overlay { position: absolute; inset: 0; container-type: size; pointer-events: none; }
+
+/* This box covers just the scene, which is 144 cells by 80, as in picture/layout.stet. */
+.labels {
+  --cell: min(100cqw / 144, 100cqh / 80);
+  position: absolute; inset: 0; margin: auto;
+  width: calc(144 * var(--cell)); height: calc(80 * var(--cell));
+  font-size: max(1.5 * var(--cell), 9px); line-height: 1.25; font-variant-numeric: tabular-nums;
+  color: #8fa1bd;
+}
+.labels > div { position: absolute; translate: -50% -50%; white-space: nowrap; text-align: center; }
+.labels .mark { padding: 0.2em 0.9em; border-radius: 1em; font-size: 1.15em; font-weight: 600; color: #06121f; background: #d9f3ff; }
+.labels .unmet { font-weight: 400; color: inherit; background: none; }
+.labels .limit { color: #d9f3ff; }
+
+main > footer { display: grid; gap: 0.6rem; padding: 0.7rem 1.5rem 0.9rem; border-top: 1px solid #1a2233; background: #0b0f1a; }
+.controls { display: flex; flex-wrap: wrap; justify-content: center; align-items: end; gap: 0.75rem 1.75rem; }
+.control { display: grid; gap: 0.25rem; font-size: 0.8rem; font-weight: 400; color: #a5b4cc; }

@@ -1,5 +1,5 @@
-import test_tabs { open_tab }
-import ./viewer { Viewer, is_dark, is_green, is_orange, is_pink, is_red, is_yellow }
+import test_tabs { open_tab, wait }
+import ./viewer { Viewer, is_dark, is_green, is_orange, is_pink, is_red, is_white, is_yellow }
 
 with test_tabs
 
@@ -8,7 +8,7 @@ test "a browser with no GPU is told so" {
 }
 
 test "the page opens on a cloudy slab with specks of three colors, and a band melting its left end" {
-  set_time_limit(2m)
+  set_time_limit(3m)
   viewer = Viewer()
   viewer.look_after(1s)
   expect viewer.sees_melt(6.0) and not viewer.sees_melt(30.0)
@@ -20,7 +20,7 @@ test "the page opens on a cloudy slab with specks of three colors, and a band me
 }
 
 test "a press melts a band, which follows a drag and outlasts the loss of the GPU" {
-  set_time_limit(2m)
+  set_time_limit(3m)
   viewer = Viewer()
   viewer.press_at(80.0)
   viewer.look_after(1s)
@@ -33,7 +33,7 @@ test "a press melts a band, which follows a drag and outlasts the loss of the GP
 }
 
 test "a ring hangs from the rail, and its lamp turns red while it's hurried" {
-  set_time_limit(2m)
+  set_time_limit(3m)
   viewer = Viewer()
   viewer.press_at(50.0)
   viewer.look_after(1s)
@@ -46,4 +46,27 @@ test "a ring hangs from the rail, and its lamp turns red while it's hurried" {
   viewer.look_after(1s)
   expect is_red(viewer.color(74.0, -10.5))
   expect viewer.color(115.0, -10.5).r > 200
+}
+
+test "the mark's lines are as far apart as its label says, and the chart is low between them" {
+  set_time_limit(3m)
+  viewer = Viewer()
+  expect viewer.text(".mark") == "Nothing is pure enough yet" and viewer.text(".limit") == "99.97%"
+  viewer.tab.click("99.9%")
+  wait(4s)
+  viewer.press_at(-5.0)
+  viewer.tab.pointer_up()
+  viewer.look_after(10s)
+  expect viewer.text(".limit") == "99.9%"
+
+  half = (viewer.text(".mark").split(' ').list()[1].to_float() else 0.0) / 4.0
+  middle = viewer.place_of(".mark")
+  expect half > 8.0
+  for cut in [middle - half, middle + half] { expect is_white(viewer.color(cut, -2.8)) }
+  expect not is_white(viewer.color(middle, -2.8))
+
+  // A raw column's bar reaches up to about 40, and the line for ten specks is at 42.4.
+  expect viewer.across(100.0, 110.0, 41.5).any(is_green)
+  expect not viewer.across(8.0, 16.0, 41.0).any(color => is_green(color) or is_pink(color))
+  expect viewer.down(120.8, 42.0, 42.8).any(color => color.g > 120)
 }

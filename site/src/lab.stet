@@ -1,4 +1,5 @@
 // The page's state: the world, and what the person has chosen.
+import ./assay { Purity }
 import ./rail { Settings }
 import ./world { World }
 
@@ -10,3 +11,4 @@ pub fn step() { @world.step(@settings) }
 pub fn grab(x: F32) { @world.grab(x) }
 pub fn pull(x: F32) { @world.pull(x) }
 pub fn let_go() { @world.let_go() }
+pub fn choose(purity: Purity) { @world.choose(purity) }

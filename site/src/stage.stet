@@ -4,6 +4,7 @@ import gpu
 import graphics
 import shading { Vec2, vec2 }
 import ./lab
+import ./labels { Labels }
 import ./picture/layout
 import ./picture/picture { Picture }
 import ./tempo
@@ -64,6 +65,7 @@ pub view Stage() {
       on.pointerup={lab.let_go()}
       on.pointercancel={lab.let_go()}
     ></canvas>
+    if @has_gpu == true { <div class="overlay"><Labels/></div> }
     if @has_gpu == false {
       <p class="alert warning">"This page needs a browser that has WebGPU."</p>
     }

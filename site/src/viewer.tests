@@ -8,9 +8,9 @@ pub fn Viewer.new(width: Int = 900, height: Int = 640) -> Viewer {
   tab = open_blank_tab()
   tab.add_gpu()
   tab.resize(width, height)
-  tab.visit("/")
   tab.set_gpu_drawing(false)
   tab.set_frame_rate(10)
+  tab.visit("/")
   box = tab.bounding_box(css("canvas"))
   scale = min(box.width / 144.0, box.height / 80.0)
   Viewer { tab, scale, left: box.width / 2.0 - 60.0 * scale, top: box.height / 2.0 - 25.0 * scale }
@@ -49,6 +49,14 @@ pub fn Viewer.down(self, x: F64, from_y: F64, to_y: F64) -> List<TestColor> {
   List.filled_by(pixels, k => @color(x, from_y + F64(k) / @scale))
 }
 
+pub fn Viewer.text(self, selector: Str) -> Text { @tab.texts(css(selector)).join(" | ") }
+
+// The place along the slab that a label is centered on.
+pub fn Viewer.place_of(self, selector: Str) -> F64 {
+  box = @tab.bounding_box(css(selector))
+  (box.x + box.width / 2.0 - @left) / @scale
+}
+
 // Specks are scattered over the melt, so this goes by a good share of the pixels.
 pub fn Viewer.sees_melt(self, x: F64) -> Bool {
   colors = @down(x, 3.0, 8.0)
@@ -61,3 +69,4 @@ pub fn is_green(c: TestColor) -> Bool { c.g > 150 and c.g > c.r + 50 and c.g > c
 pub fn is_pink(c: TestColor) -> Bool { c.r > 170 and c.r > c.g + 50 and c.b > c.g + 20 }
 pub fn is_yellow(c: TestColor) -> Bool { c.r > 170 and c.g > c.r - 40 and c.g > c.b + 60 }
 pub fn is_red(c: TestColor) -> Bool { c.r > 200 and c.g < 120 and c.b < 120 }
+pub fn is_white(c: TestColor) -> Bool { c.r > 170 and c.g > 190 and c.b > 200 }

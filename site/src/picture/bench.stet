@@ -16,7 +16,7 @@ pub fn draw(edit pass: RenderPass, fields: Fields, brush: Brush) {
 fn wall(at: Vec2, brush: Brush) -> Rgb {
   lit = bell(((at - slab_size / 2) * vec2(0.4, 1)).length(), 30)
   to_peg = (((at / 4).map(fract) - 0.5) * 4).length() - 0.12
-  rgb(0.0016, 0.0024, 0.005) + rgb(0.005, 0.009, 0.022) * (lit * (1 + 1.2 * brush.cover(to_peg)))
+  rgb(0.0044, 0.0058, 0.01) + rgb(0.006, 0.011, 0.028) * (lit * (1 + 1.2 * brush.cover(to_peg)))
 }
 
 // Rays fan out below the slab, wherever it's clear enough to let them through.

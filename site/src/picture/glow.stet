@@ -37,4 +37,5 @@ fn blur(edit frame: Frame, source: Texture, spread: Vec2) -> Texture {
   }))
 }
 
-fn expose(light: Rgb) -> Rgb { light.map(amount => 1 - exp(-1.3 * amount)) }
+// Bright light eases toward white, and shadows are deepened.
+fn expose(light: Rgb) -> Rgb { light.map(amount => max(1 - exp(-2 * amount), 0).pow(1.3)) }

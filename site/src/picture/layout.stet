@@ -6,6 +6,9 @@ import ../cells
 pub const slab_size = vec2(F32(cells.columns), F32(cells.rows))
 pub const axis_y: F32 = slab_size.y / 2
 pub const rail_y: F32 = -10.5
+pub const bracket_y: F32 = 31.5
+pub const chart_floor: F32 = 48
+pub const chart_height: F32 = 14
 
 // This much always shows. style.css gives the labels' box the same proportions.
 pub const scene = Camera2d { top_left: vec2(-12, -15), size: vec2(144, 80) }

@@ -4,6 +4,7 @@ import ../impurity { Kind }
 
 pub const ember = rgb(1, 0.24, 0.03)
 pub const ice = rgb(0.3, 0.65, 1)
+pub const chalk = rgb(0.65, 0.95, 1.2)
 pub const steel = rgb(0.11, 0.135, 0.19)
 
 // style.css has the same colors, for the legend.

@@ -6,11 +6,13 @@ import shading { transparent, vec2 }
 import ../rail { Settings }
 import ../world { World }
 import ./bench
+import ./chart
 import ./coils
 import ./crystal
 import ./fields { Fields }
 import ./glow
 import ./layout
+import ./marker
 import ./paint { Brush }
 import ./specks { Dot }
 
@@ -36,9 +38,11 @@ pub fn Picture.draw(
   scene = frame.render_to_texture(frame.width, frame.height, transparent, (edit pass) => {
     pass.camera = camera
     bench.draw(edit pass, fields, brush)
+    chart.draw(edit pass, world.furnace.slab, world.purity, brush)
     coils.draw_behind(edit pass, world.rail, settings.band, brush)
     crystal.draw(edit pass, fields, brush)
     specks.draw(edit pass, dots, brush)
+    if world.mark is some(piece) { marker.draw(edit pass, piece, brush) }
     coils.draw_in_front(edit pass, world.rail, settings.band, brush)
   })
 

@@ -1,0 +1,69 @@
+// A bar below each column shows how many specks it has, and a dashed line shows the chosen limit.
+import gpu
+import graphics { RenderPass }
+import shading { Rgba, Vec2, fract, ln, mix, step, vec2 }
+import ../assay { Purity }
+import ../cells { columns }
+import ../slab { Slab }
+import ./layout { chart_floor, chart_height, slab_size }
+import ./paint { Brush, chalk, color_of, quad_between, steel }
+
+data Bar { column: F32, copper: F32 = 0, gallium: F32 = 0, boron: F32 = 0 }
+
+// A column with this many specks reaches the top of the chart.
+const tallest: F32 = 400
+
+// The scale is logarithmic, since the dirty end has hundreds of times what the clean part does.
+pub fn level_of(count: F32) -> F32 {
+  chart_floor - chart_height * ln(1 + min(count, tallest)) / ln(1 + tallest)
+}
+
+fn bars_of(slab: Slab) -> List<Bar> {
+  var bars = List.filled_by(columns, column => Bar { column: F32(column) })
+  for speck in slab.specks {
+    edit bar = bars[speck.place.column()]
+    match speck.kind {
+      :copper => bar.copper += 1
+      :gallium => bar.gallium += 1
+      :boron => bar.boron += 1
+    }
+  }
+
+  bars
+}
+
+pub fn draw(edit pass: RenderPass, slab: Slab, purity: Purity, brush: Brush) {
+  pass.draw_quads(
+    gpu.Buffer.of(bars_of(slab)),
+    :alpha,
+    bar => quad_between(vec2(bar.column, level_of(bar.total())), vec2(bar.column + 1, chart_floor)),
+    (pixel, bar) => bar.color_at(pixel.uv, brush),
+  )
+
+  limit = level_of(F32(purity.limit))
+  pass.draw_quads(
+    gpu.Buffer.of([quad_between(vec2(-1, limit - 1), vec2(slab_size.x + 1, chart_floor + 1))]),
+    :alpha,
+    quad => quad,
+    (pixel, _) => rules(pixel.position_2d(), limit, brush),
+  )
+}
+
+fn Bar.total(self) -> F32 { @copper + @gallium + @boron }
+
+// Each kind colors its share of the bar.
+fn Bar.color_at(self, uv: Vec2, brush: Brush) -> Rgba {
+  below = (1 - uv.y) * @total()
+  color = color_of(
+    if below < @boron { :boron } else if below < @boron + @gallium { :gallium } else { :copper }
+  )
+  (color * mix(0.6, 0.2, uv.y)).with_alpha(brush.line(uv.x - 0.5, 0.7))
+}
+
+fn rules(at: Vec2, limit: F32, brush: Brush) -> Rgba {
+  if at.y > limit + 1 {
+    return steel.with_alpha(brush.line(at.y - chart_floor - 0.1, 0.15))
+  }
+
+  chalk.with_alpha(brush.line(at.y - limit, 0.15) * step(0.35, fract(at.x / 1.5)))
+}

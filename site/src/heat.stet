@@ -21,6 +21,8 @@ pub fn Heat.new() -> Heat {
 
 pub fn Heat.melts(self, cell: Cell) -> Bool { @temperatures[cell] >= melting_point }
 
+pub fn Heat.is_cold(self) -> Bool { @temperatures.all(temperature => temperature < 0.05) }
+
 // Past an edge, this is the temperature of the nearest cell inside.
 pub fn Heat.at(self, column: Int, row: Int) -> F32 {
   @temperatures[cell_at(column.clamp(0, columns - 1), row.clamp(0, rows - 1))]

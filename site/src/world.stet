@@ -2,15 +2,31 @@
 import ./assay { Piece, Purity, is_best, longest_pure_piece }
 import ./furnace { Furnace }
 import ./rail { Rail, Settings }
+import ./shelf { Kept, Shelf }
+
+// Each slab goes through these in order. `steps` is the least time that one takes.
+pub table Phase | steps: Int {
+  loading       | 50
+  refining      | 1
+  cooling       | 90
+  sawing        | 170
+  shelving      | 130
+}
 
 pub type World {
   pub readonly furnace: Furnace,
   pub readonly rail: Rail,
   pub readonly purity: Purity,
   pub readonly mark: Piece?,
+  pub readonly shelf: Shelf = Shelf(),
+  pub readonly phase: Phase = :refining,
+  steps_in_phase: Int = 0,
+  seed: Int,
 }
   // The mark is never out of date.
   claim is_best(@mark, @furnace.slab.specks, @purity)
+  // The saw never cuts into a melt.
+  claim if @phase is :sawing | :shelving { @furnace.slab.is_solid() and @mark is not none }
 
 // A ring is already on the slab, so that there's something to watch at once.
 pub fn World.new(seed: Int) -> World {
@@ -18,20 +34,103 @@ pub fn World.new(seed: Int) -> World {
   rail.grab(2)
   rail.let_go()
   furnace = Furnace(seed)
-  World { furnace, rail, purity: :fine, mark: longest_pure_piece(furnace.slab.specks, :fine) }
+  World { furnace, rail, purity: :fine, mark: longest_pure_piece(furnace.slab.specks, :fine), seed }
 }
 
-pub fn World.grab(edit self, x: F32) { @rail.grab(x) }
+// How far through its phase the world is, from 0.0 to 1.0.
+pub fn World.progress(self) -> F32 { F32(@steps_in_phase) / F32(@phase.steps) }
+
+// Until the saw starts, the slab can still be worked on.
+pub fn World.takes_rings(self) -> Bool { @phase is :refining | :cooling }
+
+pub fn World.is_cutting(self) -> Bool { @phase is :sawing | :shelving }
+
+pub fn World.can_saw(self) -> Bool { @phase == :refining and @mark is not none }
+
+// ## What a person can do
+
+// Taking a ring, or sending one, calls off a saw that's waiting.
+pub fn World.grab(edit self, x: F32) {
+  if not @takes_rings() { return }
+  @rail.grab(x)
+  @phase = :refining
+}
+
+pub fn World.send_ring(edit self) {
+  if not @takes_rings() { return }
+  @rail.send()
+  @phase = :refining
+}
+
 pub fn World.pull(edit self, x: F32) { @rail.pull(x) }
+
 pub fn World.let_go(edit self) { @rail.let_go() }
 
+// The mark can't move once the saw is on it.
 pub fn World.choose(edit self, purity: Purity) {
+  if @is_cutting() { return }
   @purity = purity
   @mark = longest_pure_piece(@furnace.slab.specks, purity)
 }
 
+// The saw waits for the rings to finish, since a band that froze halfway would drop its whole load.
+pub fn World.saw(edit self) {
+  if not @can_saw() { return }
+  @rail.let_go()
+  @begin(:cooling)
+}
+
+pub fn World.discard_slab(edit self) {
+  if @takes_rings() { @load_slab() }
+}
+
+// ## Time passing
+
 pub fn World.step(edit self, settings: Settings) {
+  @steps_in_phase = min(@steps_in_phase + 1, @phase.steps)
+  if @takes_rings() { @refine(settings) }
+  if @steps_in_phase < @phase.steps { return }
+
+  match @phase {
+    :loading => @begin(:refining)
+    :refining => {}
+    :cooling => if @is_still() {
+      @begin(if @mark is none { :refining } else { :sawing })
+    }
+    :sawing => @begin(:shelving)
+    :shelving => @keep_piece()
+  }
+}
+
+fn World.refine(edit self, settings: Settings) {
+  proved require @takes_rings()
+
   @rail.step(settings.speed)
   @furnace.step(@rail.rings, settings.band)
+  @mark = longest_pure_piece(@furnace.slab.specks, @purity)
+}
+
+// The last ring has gone, and so has its glow.
+fn World.is_still(self) -> Bool {
+  @rail.rings.is_empty() and @furnace.slab.is_solid() and @furnace.heat.is_cold()
+}
+
+fn World.begin(edit self, phase: Phase) {
+  proved require if phase is :sawing | :shelving { @furnace.slab.is_solid() and @mark is not none }
+
+  (@phase, @steps_in_phase) = (phase, 0)
+}
+
+fn World.keep_piece(edit self) {
+  piece = @mark else panic("the saw only runs when there's a mark")
+  @shelf.add(Kept.cut(@furnace.slab, piece, @purity, @furnace.passes()))
+  @load_slab()
+}
+
+fn World.load_slab(edit self) {
+  @begin(:loading)
+  @seed = @seed +% 1
+  @rail = Rail()
+  @furnace = Furnace(@seed)
   @mark = longest_pure_piece(@furnace.slab.specks, @purity)
 }

@@ -13,3 +13,70 @@ test "the mark appears as the slab is swept, and follows the chosen purity at on
   world.choose(:superb)
   expect fair > 10 and (world.mark?.length() else 0) < 5
 }
+
+// One slow ring has gone far enough to leave a piece at the lowest purity.
+fn with_a_mark() -> World {
+  var world = World(1)
+  world.choose(:fair)
+  world.run_for(8, settings: Settings { ..calm, speed: 3 })
+  world
+}
+
+fn World.run_until(edit self, phase: Phase) {
+  for _ in 0..120 * 60 {
+    if @phase == phase { return }
+    @step(calm)
+  }
+
+  panic("it never got to {phase.name}")
+}
+
+test "there's nothing to saw off a raw slab" {
+  var world = World(1)
+  world.saw()
+  expect world.phase == :refining
+}
+
+test "the saw waits for the ring, shelves the marked piece, and makes way for another slab" {
+  var world = with_a_mark()
+  world.saw()
+  world.run_for(5)
+  expect world.phase == :cooling
+  world.run_until(:sawing)
+  expect world.rail.rings.is_empty()
+
+  marked = world.mark
+  world.run_until(:refining)
+  [kept] = world.shelf.recent else panic("one piece should be kept")
+  expect marked == kept.piece and kept.purity == :fair and kept.passes == 1
+  expect world.furnace.passes() == 0 and world.mark is none
+  expect world.furnace.slab.specks != World(1).furnace.slab.specks
+}
+
+test "a new ring calls off a saw that's waiting" (is_by_hand: Bool) {
+  var world = with_a_mark()
+  world.saw()
+  if is_by_hand { world.grab(80) } else { world.send_ring() }
+  expect world.phase == :refining and world.rail.rings.size == 2
+}
+
+test "nothing can disturb a cut" {
+  var world = with_a_mark()
+  world.saw()
+  world.run_until(each(Phase.sawing, Phase.shelving))
+  before = world
+  world.grab(50)
+  world.send_ring()
+  world.choose(:superb)
+  world.discard_slab()
+  world.saw()
+  expect world == before
+}
+
+test "a discarded slab takes its rings with it, and leaves nothing on the shelf" {
+  var world = with_a_mark()
+  world.discard_slab()
+  world.run_for(1)
+  expect world.phase == :refining and world.mark is none
+  expect world.rail.rings.is_empty() and world.shelf.recent.is_empty()
+}

@@ -1,5 +1,7 @@
-import test_tabs { open_tab, wait }
-import ./viewer { Viewer, is_dark, is_green, is_orange, is_pink, is_red, is_white, is_yellow }
+import test_tabs { becomes_true, open_tab, wait }
+import ./viewer {
+  Viewer, is_blue, is_dark, is_green, is_orange, is_pink, is_red, is_white, is_yellow,
+}
 
 with test_tabs
 
@@ -59,7 +61,7 @@ test "the mark's lines are as far apart as its label says, and the chart is low 
   viewer.look_after(10s)
   expect viewer.text(".limit") == "99.9%"
 
-  half = (viewer.text(".mark").split(' ').list()[1].to_float() else 0.0) / 4.0
+  half = F64(viewer.marked_millimeters()) / 4.0
   middle = viewer.place_of(".mark")
   expect half > 8.0
   for cut in [middle - half, middle + half] { expect is_white(viewer.color(cut, -2.8)) }
@@ -69,4 +71,31 @@ test "the mark's lines are as far apart as its label says, and the chart is low 
   expect viewer.across(100.0, 110.0, 41.5).any(is_green)
   expect not viewer.across(8.0, 16.0, 41.0).any(color => is_green(color) or is_pink(color))
   expect viewer.down(120.8, 42.0, 42.8).any(color => color.g > 120)
+}
+
+test "the saw cuts at the mark, the piece lands on the shelf, and a raw slab follows" {
+  set_time_limit(5m)
+  viewer = Viewer()
+  viewer.tab.click("99.9%")
+  wait(4s)
+  viewer.tab.click("Send a ring")
+  wait(6s)
+  viewer.tab.click("Saw it off")
+  expect becomes_true(30s, () => viewer.tab.is_disabled("New slab"))
+
+  // The blade is halfway down, and its sparks fly wider than it is.
+  length = viewer.marked_millimeters()
+  cut = viewer.place_of(".mark") + F64(length) / 4.0
+  viewer.look_after(1500ms)
+  expect not is_dark(viewer.color(cut - 1.5, -7.0)) and not is_dark(viewer.color(cut + 1.5, -7.0))
+  expect viewer.across(cut - 6.0, cut + 6.0, 9.0)
+    .any(color => color.r > 240 and color.g > 220 and color.b > 150)
+  expect is_dark(viewer.color(10.0, 57.0))
+
+  viewer.look_after(5s)
+  expect viewer.text(".kept b") == "{length} mm" and viewer.text(".kept em") == "best"
+  expect viewer.text(".kept div") == "99.9% in 2 passes"
+  expect is_blue(viewer.color(10.0, 57.0)) and is_dark(viewer.color(35.0, 57.0))
+  expect viewer.text(".mark") == "Nothing is pure enough yet"
+  expect not is_dark(viewer.color(110.0, 12.0))
 }

@@ -12,3 +12,6 @@ pub fn grab(x: F32) { @world.grab(x) }
 pub fn pull(x: F32) { @world.pull(x) }
 pub fn let_go() { @world.let_go() }
 pub fn choose(purity: Purity) { @world.choose(purity) }
+pub fn send_ring() { @world.send_ring() }
+pub fn saw() { @world.saw() }
+pub fn discard_slab() { @world.discard_slab() }

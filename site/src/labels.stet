@@ -2,7 +2,9 @@
 import shading { vec2 }
 import ./lab
 import ./picture/chart
-import ./picture/layout { bracket_y, chart_floor, scene, slab_size }
+import ./picture/gems
+import ./picture/layout { bracket_y, chart_floor, scene, shelf_y, slab_size, slot_x }
+import ./shelf { slot_count }
 
 pub view Labels() {
   live mark = lab.world.mark
@@ -22,7 +24,28 @@ pub view Labels() {
     <Label class="caption" x={slab_size.x / 2} y={chart_floor + 1.8}>
       "Specks along the slab, on a log scale"
     </Label>
+    <ShelfLabels/>
   </div>
+}
+
+view ShelfLabels() {
+  live stock = lab.world.shelf
+  live shift = gems.shift(lab.world)
+
+  if @stock.recent.is_empty() {
+    <Label x={slab_size.x / 2} y={shelf_y + 3}>"The pieces that you keep go on this shelf"</Label>
+  }
+  for slot, kept in @stock.recent key slot {
+    if F32(slot) + @shift > F32(slot_count - 1) { continue }
+    <Label class="kept" x={slot_x(F32(slot) + @shift)} y={shelf_y + 3.2}>
+      <b>"{kept.piece.millimeters()} mm"</b>
+      if @stock.record(kept.purity) == kept.piece.millimeters() { <em>" best"</em> }
+      <div>
+        {kept.purity.title}
+        <span class="wide-only">" in {kept.passes.with_noun("pass", "passes")}"</span>
+      </div>
+    </Label>
+  }
 }
 
 // Centers its words on a place in the scene.

@@ -51,6 +51,10 @@ pub fn Viewer.down(self, x: F64, from_y: F64, to_y: F64) -> List<TestColor> {
 
 pub fn Viewer.text(self, selector: Str) -> Text { @tab.texts(css(selector)).join(" | ") }
 
+pub fn Viewer.marked_millimeters(self) -> Int {
+  @text(".mark").replace("Keep ", "").replace(" mm", "").to_int() else panic("nothing is marked")
+}
+
 // The place along the slab that a label is centered on.
 pub fn Viewer.place_of(self, selector: Str) -> F64 {
   box = @tab.bounding_box(css(selector))
@@ -70,3 +74,4 @@ pub fn is_pink(c: TestColor) -> Bool { c.r > 170 and c.r > c.g + 50 and c.b > c.
 pub fn is_yellow(c: TestColor) -> Bool { c.r > 170 and c.g > c.r - 40 and c.g > c.b + 60 }
 pub fn is_red(c: TestColor) -> Bool { c.r > 200 and c.g < 120 and c.b < 120 }
 pub fn is_white(c: TestColor) -> Bool { c.r > 170 and c.g > 190 and c.b > 200 }
+pub fn is_blue(c: TestColor) -> Bool { c.b > 70 and c.b > c.r + 20 }

@@ -5,10 +5,10 @@ import ./fields { Fields }
 import ./layout { axis_y, rail_y, slab_size }
 import ./paint { Brush, bell, ice, metal, rainbow, steel, to_box }
 
-pub fn draw(edit pass: RenderPass, fields: Fields, brush: Brush) {
+pub fn draw(edit pass: RenderPass, fields: Fields, presence: F32, brush: Brush) {
   pass.fill(pixel => {
     at = pixel.position_2d()
-    behind = wall(at, brush) + light_through_slab(at, fields, brush.time)
+    behind = wall(at, brush) + light_through_slab(at, fields, brush.time) * presence
     with_chucks(with_rail(behind, at, brush), at, brush)
   })
 }

@@ -32,11 +32,14 @@ fn bars_of(slab: Slab) -> List<Bar> {
   bars
 }
 
-pub fn draw(edit pass: RenderPass, slab: Slab, purity: Purity, brush: Brush) {
+pub fn draw(edit pass: RenderPass, slab: Slab, purity: Purity, presence: F32, brush: Brush) {
   pass.draw_quads(
     gpu.Buffer.of(bars_of(slab)),
     :alpha,
-    bar => quad_between(vec2(bar.column, level_of(bar.total())), vec2(bar.column + 1, chart_floor)),
+    bar => quad_between(
+      vec2(bar.column, mix(chart_floor, level_of(bar.total()), presence)),
+      vec2(bar.column + 1, chart_floor),
+    ),
     (pixel, bar) => bar.color_at(pixel.uv, brush),
   )
 

@@ -10,31 +10,25 @@ import ../heat { melting_point }
 import ./fields { Fields, Sample }
 import ./layout { slab_size }
 import ./paint { Brush, bell, clouds, color_of, ice, incandescence, quad_between, rainbow, to_box }
+import ./parts { Part }
 
-pub fn draw(edit pass: RenderPass, fields: Fields, brush: Brush) {
+pub fn draw(edit pass: RenderPass, part: Part, fields: Fields, brush: Brush) {
   pass.draw_quads(
-    gpu.Buffer.of([quad_between(vec2(-1, -1), slab_size + 1)]),
+    gpu.Buffer.of([quad_between(vec2(part.from - 1, -1.5), vec2(part.to + 1, slab_size.y + 1.5))]),
     :alpha,
     quad => quad,
-    (pixel, _) => color_at(
-      pixel.position_2d(),
-      fields.at(pixel.position_2d()),
-      0,
-      slab_size.x,
-      brush,
-    ),
+    (pixel, _) => color_at(pixel.position_2d(), fields.at(pixel.position_2d()), part, brush),
   )
 }
 
-// The color of a length of slab whose ends are at `from` and `to`.
-pub fn color_at(at: Vec2, here: Sample, from: F32, to: F32, brush: Brush) -> Rgba {
+pub fn color_at(at: Vec2, here: Sample, part: Part, brush: Brush) -> Rgba {
   molten = smoothstep(-0.03, 0.03, here.temperature - melting_point)
 
   // Only its surface tension holds the melt in place, so it bulges and trembles.
   bulge =
     saturate(here.temperature - melting_point) * (0.6 + 0.12 * sin(at.x * 0.9 + brush.time * 5))
-  half_size = vec2(to - from, slab_size.y) / 2
-  outside = to_box(at - vec2(from, 0) - half_size, half_size + vec2(0.2, 0.2 + bulge), 0.5)
+  half_size = vec2(part.to - part.from, slab_size.y) / 2
+  outside = to_box(at - vec2(part.from, 0) - half_size, half_size + vec2(0.2, 0.2 + bulge), 0.5)
   color = solid(at, here, -outside, brush).mix(melt(at, here, -outside, brush.time), molten)
   edge = rgb(3, 1.5, 0.5) * bell(here.temperature - melting_point, 0.045)
   (color + edge).with_alpha(brush.cover(outside))

@@ -9,6 +9,11 @@ pub const rail_y: F32 = -10.5
 pub const bracket_y: F32 = 31.5
 pub const chart_floor: F32 = 48
 pub const chart_height: F32 = 14
+pub const shelf_y: F32 = 59
+pub const shelf_scale: F32 = 0.2
+
+// The middle of a place on the shelf.
+pub fn slot_x(slot: F32) -> F32 { 10 + slot * 25 }
 
 // This much always shows. style.css gives the labels' box the same proportions.
 pub const scene = Camera2d { top_left: vec2(-12, -15), size: vec2(144, 80) }

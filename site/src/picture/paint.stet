@@ -17,6 +17,9 @@ pub table color_of(kind: Kind) -> Rgb {
 // What a shader needs to know about the frame. `pixel` is the width of one, in cells.
 pub data Brush { time: F32, pixel: F32 }
 
+// The brush for something that's drawn at this scale.
+pub fn Brush.scaled(self, scale: F32) -> Brush { Brush { ..self, pixel: @pixel / scale } }
+
 // How much of a pixel a shape covers, given the distance to its outline, which is negative inside.
 pub fn Brush.cover(self, distance: F32) -> F32 { saturate(0.5 - distance / @pixel) }
 

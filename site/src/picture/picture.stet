@@ -1,19 +1,22 @@
 // Draws the world, from back to front.
 import browser
 import gpu
-import graphics { Frame }
-import shading { transparent, vec2 }
+import graphics { Frame, RenderPass }
+import shading { smoothstep, transparent, vec2 }
 import ../rail { Settings }
 import ../world { World }
 import ./bench
+import ./blades
 import ./chart
 import ./coils
 import ./crystal
 import ./fields { Fields }
+import ./gems
 import ./glow
 import ./layout
 import ./marker
 import ./paint { Brush }
+import ./parts { Part }
 import ./specks { Dot }
 
 // The picture remembers only where the specks were, for their tails.
@@ -37,14 +40,44 @@ pub fn Picture.draw(
   fields = Fields(edit frame, world.furnace, dots)
   scene = frame.render_to_texture(frame.width, frame.height, transparent, (edit pass) => {
     pass.camera = camera
-    bench.draw(edit pass, fields, brush)
-    chart.draw(edit pass, world.furnace.slab, world.purity, brush)
+    bench.draw(edit pass, fields, parts.presence(world), brush)
+    chart.draw(edit pass, world.furnace.slab, world.purity, parts.presence(world), brush)
+    gems.draw(edit pass, world, brush)
     coils.draw_behind(edit pass, world.rail, settings.band, brush)
-    crystal.draw(edit pass, fields, brush)
-    specks.draw(edit pass, dots, brush)
-    if world.mark is some(piece) { marker.draw(edit pass, piece, brush) }
+    draw_slab_and_saw(edit pass, world, fields, dots, brush)
     coils.draw_in_front(edit pass, world.rail, settings.band, brush)
   })
 
   glow.present(frame, scene, camera.size)
+}
+
+fn draw_slab_and_saw(
+  edit pass: RenderPass,
+  world: World,
+  fields: Fields,
+  dots: gpu.Buffer<Dot>,
+  brush: Brush,
+) {
+  drop = pass.camera.size.y
+  saws = blades.centers(world, drop)
+  blades.draw(edit pass, saws, 1, brush)
+  for part in parts.parts_of(world, drop) { draw_part(edit pass, part, fields, dots, brush) }
+  if world.phase != :shelving and world.mark is some(piece) { marker.draw(edit pass, piece, brush) }
+  blades.draw(edit pass, saws, -1, brush)
+  blades.draw_sparks(edit pass, saws, brush)
+}
+
+// Specks fade as their part shrinks, since they'd be too small to draw on the shelf.
+fn draw_part(
+  edit pass: RenderPass,
+  part: Part,
+  fields: Fields,
+  dots: gpu.Buffer<Dot>,
+  brush: Brush,
+) {
+  camera = pass.camera
+  pass.camera = part.camera(camera)
+  crystal.draw(edit pass, part, fields, brush.scaled(part.scale))
+  specks.draw(edit pass, part, dots, smoothstep(0.25, 0.7, part.scale), brush.scaled(part.scale))
+  pass.camera = camera
 }

@@ -6,6 +6,7 @@ import ../cells { Place, steps_per_cell }
 import ../impurity { Kind }
 import ../slab { Slab }
 import ./paint { Brush, color_of }
+import ./parts { Part }
 
 // `glow` is 1.0 in the melt, and fades once the speck is frozen in.
 pub data Dot { kind: Kind, head: Vec2, tail: Vec2, radius: F32, glow: F32 = 0 }
@@ -35,19 +36,23 @@ pub fn follow(edit dots: List<Dot>, slab: Slab) {
   }
 }
 
-pub fn draw(edit pass: RenderPass, dots: gpu.Buffer<Dot>, brush: Brush) {
+pub fn draw(edit pass: RenderPass, part: Part, dots: gpu.Buffer<Dot>, opacity: F32, brush: Brush) {
   pass.draw_quads(
     dots,
     :alpha,
     dot => Quad.stroke(dot.tail, dot.head, dot.radius + brush.pixel),
-    (pixel, dot) => dot.color_at(pixel.position_2d(), brush),
+    (pixel, dot) => if part.from <= dot.head.x < part.to {
+      dot.color_at(pixel.position_2d(), opacity, brush)
+    } else {
+      none
+    },
   )
 }
 
-fn Dot.color_at(self, at: Vec2, brush: Brush) -> Rgba {
+fn Dot.color_at(self, at: Vec2, opacity: F32, brush: Brush) -> Rgba {
   back = @tail - @head
   along = saturate((at - @head).dot(back) / (back.length_squared() + 0.05))
   distance = (at - @head - back * along).length() - @radius * (1 - 0.6 * along)
   color = color_of(@kind) * mix(1.3, 1.9, @glow)
-  color.with_alpha(brush.cover(distance) * (1 - 0.8 * along))
+  color.with_alpha(brush.cover(distance) * (1 - 0.8 * along) * opacity)
 }

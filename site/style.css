@@ -28,3 +28,8 @@ h1 { margin: 0; font: 400 1.5rem/1.2 Georgia, serif; color: #dcecff; white-space
 main > footer { display: grid; gap: 0.6rem; padding: 0.7rem 1.5rem 0.9rem; border-top: 1px solid #1a2233; background: #0b0f1a; }
 .controls { display: flex; flex-wrap: wrap; justify-content: center; align-items: end; gap: 0.75rem 1.75rem; }
 .control { display: grid; gap: 0.25rem; font-size: 0.8rem; font-weight: 400; color: #a5b4cc; }
+.control b:not(.danger) { color: #eef5ff; }
+label.control { width: 9rem; }
+.control input { height: 2rem; }
+.controls .row { justify-content: center; }
+.controls .row label { margin-inline-end: 0.75rem; }

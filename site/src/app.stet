@@ -1,4 +1,5 @@
 // The page.
+import widgets/tooltips { Tooltips }
 import ./controls { Controls }
 import ./stage { Stage }
 
@@ -7,5 +8,6 @@ view Page() {
     <header><h1>"Sweeping a Crystal Clean"</h1></header>
     <Stage/>
     <footer><Controls/></footer>
+    <Tooltips/>
   </main>
 }

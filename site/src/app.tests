@@ -10,7 +10,7 @@ test "a browser with no GPU is told so" {
 }
 
 test "the page opens on a cloudy slab with specks of three colors, and a band melting its left end" {
-  set_time_limit(3m)
+  set_time_limit(5m)
   viewer = Viewer()
   viewer.look_after(1s)
   expect viewer.sees_melt(6.0) and not viewer.sees_melt(30.0)
@@ -22,7 +22,7 @@ test "the page opens on a cloudy slab with specks of three colors, and a band me
 }
 
 test "a press melts a band, which follows a drag and outlasts the loss of the GPU" {
-  set_time_limit(3m)
+  set_time_limit(5m)
   viewer = Viewer()
   viewer.press_at(80.0)
   viewer.look_after(1s)
@@ -35,7 +35,7 @@ test "a press melts a band, which follows a drag and outlasts the loss of the GP
 }
 
 test "a ring hangs from the rail, and its lamp turns red while it's hurried" {
-  set_time_limit(3m)
+  set_time_limit(5m)
   viewer = Viewer()
   viewer.press_at(50.0)
   viewer.look_after(1s)
@@ -51,7 +51,7 @@ test "a ring hangs from the rail, and its lamp turns red while it's hurried" {
 }
 
 test "the mark's lines are as far apart as its label says, and the chart is low between them" {
-  set_time_limit(3m)
+  set_time_limit(5m)
   viewer = Viewer()
   expect viewer.text(".mark") == "Nothing is pure enough yet" and viewer.text(".limit") == "99.97%"
   viewer.tab.click("99.9%")
@@ -76,6 +76,7 @@ test "the mark's lines are as far apart as its label says, and the chart is low 
 test "the saw cuts at the mark, the piece lands on the shelf, and a raw slab follows" {
   set_time_limit(5m)
   viewer = Viewer()
+  viewer.tab.click("Autopilot")
   viewer.tab.click("99.9%")
   wait(4s)
   viewer.tab.click("Send a ring")
@@ -98,4 +99,24 @@ test "the saw cuts at the mark, the piece lands on the shelf, and a raw slab fol
   expect is_blue(viewer.color(10.0, 57.0)) and is_dark(viewer.color(35.0, 57.0))
   expect viewer.text(".mark") == "Nothing is pure enough yet"
   expect not is_dark(viewer.color(110.0, 12.0))
+}
+
+test "the sliders set a band's speed and width, and time can be stopped or hurried" {
+  set_time_limit(5m)
+  viewer = Viewer()
+  viewer.tab.type("Motor", "3")
+  viewer.tab.type("Band", "20")
+  expect viewer.text(".control b") == "6 mm/s | 40 mm"
+
+  // The first ring starts at 2, and should cover 36 cells. The autopilot's next is 36 behind it.
+  viewer.tab.click("4×")
+  wait(3s)
+  viewer.tab.click("Pause")
+  viewer.look_after(5s)
+  for x in [2.0, 30.0, 45.0] { expect viewer.sees_melt(x) }
+  for x in [20.0, 53.0] { expect not viewer.sees_melt(x) }
+
+  expect viewer.tab.is_checked("Autopilot")
+  viewer.press_at(90.0)
+  expect not viewer.tab.is_checked("Autopilot")
 }

@@ -1,13 +1,49 @@
 // The controls below the picture.
 import icons { Icon }
-import ./assay { Purity }
-import ./lab
+import ./assay { Purity, millimeters_per_column }
+import ./freezing { safe_speed }
+import ./lab { Pace }
 
 pub view Controls() {
   <div class="controls">
+    <Sliders/>
     <PurityChoice/>
+    <PaceChoice/>
     <Actions/>
   </div>
+}
+
+view Sliders() {
+  <label class="control" data-tip="A slow ring cleans better, and a hurried one leaves stripes">
+    <span>
+      "Motor "
+      <b class.danger={F32(lab.motor_speed) > safe_speed}>
+        "{lab.motor_speed * millimeters_per_column} mm/s"
+      </b>
+    </span>
+    <input
+      type="range"
+      aria-label="Motor"
+      min="2"
+      max="20"
+      value={lab.motor_speed}
+      on.input={lab.set_motor_speed(value)}
+    />
+  </label>
+  <label
+    class="control"
+    data-tip="A wide band carries more at first, and a narrow one gets cleaner in the end"
+  >
+    <span>"Band " <b>"{lab.band_width * millimeters_per_column} mm"</b></span>
+    <input
+      type="range"
+      aria-label="Band"
+      min="8"
+      max="20"
+      value={lab.band_width}
+      on.input={lab.set_band_width(value)}
+    />
+  </label>
 }
 
 view PurityChoice() {
@@ -30,12 +66,32 @@ view PurityChoice() {
   </div>
 }
 
+view PaceChoice() {
+  <div class="control">
+    <span id="pace">"Time"</span>
+    <div class="segmented" role="group" aria-labelledby="pace">
+      for pace in Pace.all {
+        <button aria-pressed={pace == lab.pace} on.click={lab.set_pace(pace)}>{pace.title}</button>
+      }
+    </div>
+  </div>
+}
+
 view Actions() {
   live takes_rings = lab.world.takes_rings()
   live can_send = @takes_rings and lab.world.rail.can_send()
   live can_saw = lab.world.can_saw()
 
   <div class="row">
+    <label data-tip="Sweeps each slab ten times, and saws it">
+      <input
+        type="checkbox"
+        role="switch"
+        checked={lab.is_automatic}
+        on.change={lab.set_automatic(checked)}
+      />
+      "Autopilot"
+    </label>
     <button disabled={not @can_send} on.click={lab.send_ring()}>
       <Icon name={icons.flame}/>"Send a ring"
     </button>

@@ -1,17 +1,50 @@
 // The page's state: the world, and what the person has chosen.
 import ./assay { Purity }
+import ./autopilot
 import ./rail { Settings }
 import ./world { World }
 
+// `rate` is how many seconds pass in the world for each real one.
+pub table Pace | title: Str | rate: Int {
+  paused       | "Pause"    | 0
+  normal       | "1×"       | 1
+  fast         | "4×"       | 4
+}
+
 pub var world = World(Random.below(1_000_000))
-pub var settings = Settings { speed: 6, band: 12 }
+pub var pace = Pace.normal
+pub var is_automatic = true
 
-pub fn step() { @world.step(@settings) }
+// These two are in cells.
+pub var motor_speed = 6
+pub var band_width = 12
+pub live settings = Settings { speed: F32(@motor_speed), band: F32(@band_width) }
 
-pub fn grab(x: F32) { @world.grab(x) }
+// Moves the world on by one step's worth of real time.
+pub fn tick() {
+  // Nobody wants to sit through a slow ring once they've asked for the saw.
+  is_waiting = @world.phase == :cooling and not @world.rail.rings.is_empty()
+  steps = if is_waiting and @pace == :normal { Pace.fast.rate } else { @pace.rate }
+  for _ in 0..steps {
+    if @is_automatic { autopilot.act(edit @world) }
+    @world.step(@settings)
+  }
+}
+
+// Taking a ring takes over from the autopilot.
+pub fn grab(x: F32) {
+  if @world.takes_rings() { @is_automatic = false }
+  @world.grab(x)
+}
+
 pub fn pull(x: F32) { @world.pull(x) }
 pub fn let_go() { @world.let_go() }
 pub fn choose(purity: Purity) { @world.choose(purity) }
 pub fn send_ring() { @world.send_ring() }
 pub fn saw() { @world.saw() }
 pub fn discard_slab() { @world.discard_slab() }
+
+pub fn set_pace(chosen: Pace) { @pace = chosen }
+pub fn set_automatic(is_on: Bool) { @is_automatic = is_on }
+pub fn set_motor_speed(speed: Int) { @motor_speed = speed }
+pub fn set_band_width(width: Int) { @band_width = width }

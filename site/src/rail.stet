@@ -23,8 +23,13 @@ pub data Settings { speed: F32, band: F32 }
 // `power` rises from 0.0 to 1.0 as a new ring warms up.
 pub data Ring { x: F32, speed: F32 = 0, power: F32 = 0, is_held: Bool = false }
 
-// The rings are in order from left to right. `hand` is where the held one is being pulled to.
-pub type Rail { pub readonly rings: List<Ring> = [], pub readonly hand: F32 = 0 }
+// The rings are in order from left to right. `hand` is where the held one is being pulled to, and
+// `started` counts all the rings that there have been.
+pub type Rail {
+  pub readonly rings: List<Ring> = [],
+  pub readonly hand: F32 = 0,
+  pub readonly started: Int = 0,
+}
 
 pub fn Rail.new() -> Rail { Rail {} }
 
@@ -35,7 +40,12 @@ pub fn Rail.can_send(self) -> Bool { @rings.size < most_rings and @head_start() 
 
 // Starts a ring from the left end, if there's room for one.
 pub fn Rail.send(edit self) {
-  if @can_send() { @rings.insert(0, Ring { x: -overrun }) }
+  if @can_send() { @add_ring(-overrun) }
+}
+
+fn Rail.add_ring(edit self, x: F32) {
+  @rings.insert(@rings.count(ring => ring.x < x), Ring { x })
+  @started += 1
 }
 
 // Takes hold of the ring at x. If there's none it closes a new one round the slab, or takes the
@@ -45,7 +55,7 @@ pub fn Rail.grab(edit self, x: F32) {
   @pull(x)
   hand = @hand
   if @rings.size < most_rings and @rings.all(ring => (ring.x - hand).abs() > reach) {
-    @rings.insert(@rings.count(ring => ring.x < hand), Ring { x: hand })
+    @add_ring(hand)
   }
 
   var nearest = 0

@@ -39,7 +39,7 @@ task play {
     steps_due = min(steps_due + (now - last_frame) / 1000.0 * F64(tempo.steps_per_second), 6.25)
     last_frame = now
     while steps_due >= 1.0 {
-      lab.step()
+      lab.tick()
       steps_due -= 1.0
     }
 

@@ -111,7 +111,7 @@ fn World.refine(edit self, settings: Settings) {
 }
 
 // The last ring has gone, and so has its glow.
-fn World.is_still(self) -> Bool {
+pub fn World.is_still(self) -> Bool {
   @rail.rings.is_empty() and @furnace.slab.is_solid() and @furnace.heat.is_cold()
 }
 

@@ -1,0 +1,16 @@
+// Works the bench for someone who'd rather watch. It can do only what a person can.
+import ./world { World }
+
+const rings_per_slab = 10
+
+// This leaves solid crystal between even the widest bands.
+const ring_gap: F32 = 36
+
+pub fn act(edit world: World) {
+  if world.phase != :refining { return }
+  if world.rail.started < rings_per_slab {
+    if world.rail.head_start() >= ring_gap { world.send_ring() }
+  } else if world.is_still() {
+    if world.can_saw() { world.saw() } else { world.discard_slab() }
+  }
+}

@@ -1,0 +1,28 @@
+import ./rail { Settings }
+
+// Lets the autopilot work until it starts on its second slab.
+fn after_one_slab(edit world: World, speed: F32) {
+  for _ in 0..120 * 60 {
+    act(edit world)
+    world.step(Settings { speed, band: 12 })
+    if world.phase == :loading { return }
+  }
+
+  panic("the first slab took over two minutes")
+}
+
+test "left alone, it sweeps ten times and keeps over half of the slab" {
+  set_time_limit(2m)
+  var world = World(1)
+  after_one_slab(edit world, 6)
+  [kept] = world.shelf.recent else panic("one piece should be kept")
+  expect kept.passes == 10 and 120 < kept.piece.millimeters() < 200
+}
+
+test "it gives up on a slab that has nothing worth keeping" {
+  set_time_limit(2m)
+  var world = World(1)
+  world.choose(:superb)
+  after_one_slab(edit world, 20)
+  expect world.shelf.recent.is_empty()
+}

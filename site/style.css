@@ -3,7 +3,7 @@
 
 body { background: #070a12; }
 main { background: none; display: flex; flex-direction: column; min-height: 100dvh; }
-main > header { display: flex; align-items: center; gap: 0.25rem 1.5rem; padding: 0.75rem 1.5rem 0.25rem; }
+main > header { display: flex; flex-wrap: wrap; align-items: center; gap: 0.25rem 1.5rem; padding: 0.75rem 1.5rem 0.25rem; }
 h1 { margin: 0; font: 400 1.5rem/1.2 Georgia, serif; color: #dcecff; white-space: nowrap; }
 
 .stage { position: relative; flex: 1; min-height: min(56vw, 20rem); }
@@ -33,3 +33,16 @@ label.control { width: 9rem; }
 .control input { height: 2rem; }
 .controls .row { justify-content: center; }
 .controls .row label { margin-inline-end: 0.75rem; }
+.coach { margin: 0; text-align: center; font-size: 1rem; color: #ffd9b0; }
+
+/* These colors match picture/paint.stet's. */
+.copper { --speck: #2ee6b0; }
+.gallium { --speck: #ff62d0; }
+.boron { --speck: #ffe23e; }
+.legend { display: flex; flex-wrap: wrap; align-items: center; gap: 0.25rem; margin-inline-start: auto; font-variant-numeric: tabular-nums; }
+.passes { margin-inline-end: 1rem; color: #a5b4cc; }
+.entry { display: grid; grid-template-columns: auto 1fr; align-items: center; gap: 0 0.5rem; width: 8.75rem; padding: 0.25rem 0.6rem; border-radius: 0.5rem; line-height: 1.25; text-align: start; white-space: nowrap; }
+.entry::before { content: ""; grid-row: span 2; width: 0.6rem; height: 0.6rem; border-radius: 50%; background: var(--speck); box-shadow: 0 0 0.6rem var(--speck); }
+.entry:hover { background: #141b2c; }
+.entry[aria-pressed=true] { box-shadow: inset 0 0 0 1px var(--speck); }
+.entry small { color: #8fa1bd; }

@@ -1,4 +1,4 @@
-import test_tabs { becomes_true, open_tab, wait }
+import test_tabs { becomes_true, css, open_tab, wait }
 import ./viewer {
   Viewer, is_blue, is_dark, is_green, is_orange, is_pink, is_red, is_white, is_yellow,
 }
@@ -83,6 +83,13 @@ test "the saw cuts at the mark, the piece lands on the shelf, and a raw slab fol
   wait(6s)
   viewer.tab.click("Saw it off")
   expect becomes_true(30s, () => viewer.tab.is_disabled("New slab"))
+  expect viewer.text(".coach") == "That's the longest piece that is 99.9% pure."
+  expect viewer.text(".passes") == "2 passes"
+  expect viewer.text(".entry b") == "Copper 2,000 | Gallium 1,600 | Boron 300"
+
+  // This purity allows five specks to a millimeter, and the longest piece uses nearly all of those.
+  marked = viewer.tab.texts(css(".entry small")).sum(text => text.cut(' ').0.to_int() else 0)
+  expect 0 <= 5 * viewer.marked_millimeters() - marked < 30
 
   // The blade is halfway down, and its sparks fly wider than it is.
   length = viewer.marked_millimeters()
@@ -119,4 +126,20 @@ test "the sliders set a band's speed and width, and time can be stopped or hurri
   expect viewer.tab.is_checked("Autopilot")
   viewer.press_at(90.0)
   expect not viewer.tab.is_checked("Autopilot")
+}
+
+test "pressing an impurity shows it alone, in the slab and the chart, until it's pressed again" {
+  set_time_limit(5m)
+  viewer = Viewer()
+  viewer.tab.click(css(".boron"))
+  viewer.look_after(500ms)
+  for y in [9.0, 47.5] {
+    colors = viewer.across(30.0, 110.0, y)
+    expect colors.any(color => is_yellow(color) or is_orange(color))
+    expect not colors.any(is_green) and not colors.any(is_pink)
+  }
+
+  viewer.tab.click(css(".boron"))
+  viewer.look_after(200ms)
+  expect viewer.across(30.0, 110.0, 9.0).any(is_green)
 }

@@ -1,6 +1,7 @@
 // The page's state: the world, and what the person has chosen.
 import ./assay { Purity }
 import ./autopilot
+import ./impurity { Kind }
 import ./rail { Settings }
 import ./world { World }
 
@@ -14,6 +15,9 @@ pub table Pace | title: Str | rate: Int {
 pub var world = World(Random.below(1_000_000))
 pub var pace = Pace.normal
 pub var is_automatic = true
+
+// The one kind of speck to show, if the others are hidden.
+pub var spotlight: Kind? = none
 
 // These two are in cells.
 pub var motor_speed = 6
@@ -48,3 +52,7 @@ pub fn set_pace(chosen: Pace) { @pace = chosen }
 pub fn set_automatic(is_on: Bool) { @is_automatic = is_on }
 pub fn set_motor_speed(speed: Int) { @motor_speed = speed }
 pub fn set_band_width(width: Int) { @band_width = width }
+
+pub fn toggle_spotlight(kind: Kind) {
+  @spotlight = if @spotlight == kind { none } else { kind }
+}

@@ -44,7 +44,7 @@ task play {
     }
 
     graphics.resize_to_display(canvas)
-    picture.draw(canvas, lab.world, lab.settings, F32((now - start) / 1000.0))
+    picture.draw(canvas, lab.world, lab.settings, lab.spotlight, F32((now - start) / 1000.0))
   }
 }
 

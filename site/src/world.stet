@@ -1,6 +1,7 @@
 // The whole workshop, apart from how it looks. The page calls these methods.
 import ./assay { Piece, Purity, is_best, longest_pure_piece }
 import ./furnace { Furnace }
+import ./impurity { Kind }
 import ./rail { Rail, Settings }
 import ./shelf { Kept, Shelf }
 
@@ -46,6 +47,12 @@ pub fn World.takes_rings(self) -> Bool { @phase is :refining | :cooling }
 pub fn World.is_cutting(self) -> Bool { @phase is :sawing | :shelving }
 
 pub fn World.can_saw(self) -> Bool { @phase == :refining and @mark is not none }
+
+// How many specks of one kind are in the marked piece.
+pub fn World.count_marked(self, kind: Kind) -> Size {
+  piece = @mark else return 0
+  @furnace.slab.specks.count(speck => speck.kind == kind and piece.holds(speck))
+}
 
 // ## What a person can do
 

@@ -4,9 +4,9 @@ import graphics { RenderPass }
 import shading { Rgba, Vec2, fract, ln, mix, step, vec2 }
 import ../assay { Purity }
 import ../cells { columns }
-import ../slab { Slab }
 import ./layout { chart_floor, chart_height, slab_size }
 import ./paint { Brush, chalk, color_of, quad_between, steel }
+import ./specks { Dot }
 
 data Bar { column: F32, copper: F32 = 0, gallium: F32 = 0, boron: F32 = 0 }
 
@@ -18,11 +18,11 @@ pub fn level_of(count: F32) -> F32 {
   chart_floor - chart_height * ln(1 + min(count, tallest)) / ln(1 + tallest)
 }
 
-fn bars_of(slab: Slab) -> List<Bar> {
+fn bars_of(dots: [Dot]) -> List<Bar> {
   var bars = List.filled_by(columns, column => Bar { column: F32(column) })
-  for speck in slab.specks {
-    edit bar = bars[speck.place.column()]
-    match speck.kind {
+  for dot in dots {
+    edit bar = bars[dot.head.x.floor().to_int_clamped(0, columns - 1)]
+    match dot.kind {
       :copper => bar.copper += 1
       :gallium => bar.gallium += 1
       :boron => bar.boron += 1
@@ -32,9 +32,9 @@ fn bars_of(slab: Slab) -> List<Bar> {
   bars
 }
 
-pub fn draw(edit pass: RenderPass, slab: Slab, purity: Purity, presence: F32, brush: Brush) {
+pub fn draw(edit pass: RenderPass, dots: [Dot], purity: Purity, presence: F32, brush: Brush) {
   pass.draw_quads(
-    gpu.Buffer.of(bars_of(slab)),
+    gpu.Buffer.of(bars_of(dots)),
     :alpha,
     bar => quad_between(
       vec2(bar.column, mix(chart_floor, level_of(bar.total()), presence)),

@@ -3,6 +3,7 @@ import browser
 import gpu
 import graphics { Frame, RenderPass }
 import shading { smoothstep, transparent, vec2 }
+import ../impurity { Kind }
 import ../rail { Settings }
 import ../world { World }
 import ./bench
@@ -29,10 +30,12 @@ pub fn Picture.draw(
   canvas: HTMLCanvasElement,
   world: World,
   settings: Settings,
+  spotlight: Kind?,
   time: F32,
 ) {
   specks.follow(edit @dots, world.furnace.slab)
-  dots = gpu.Buffer.of(@dots)
+  shown = @dots.filter(dot => spotlight is none or spotlight == dot.kind)
+  dots = gpu.Buffer.of(shown)
 
   var frame = Frame.new(canvas)
   camera = layout.camera(vec2(F32(frame.width), F32(frame.height)))
@@ -41,7 +44,7 @@ pub fn Picture.draw(
   scene = frame.render_to_texture(frame.width, frame.height, transparent, (edit pass) => {
     pass.camera = camera
     bench.draw(edit pass, fields, parts.presence(world), brush)
-    chart.draw(edit pass, world.furnace.slab, world.purity, parts.presence(world), brush)
+    chart.draw(edit pass, shown, world.purity, parts.presence(world), brush)
     gems.draw(edit pass, world, brush)
     coils.draw_behind(edit pass, world.rail, settings.band, brush)
     draw_slab_and_saw(edit pass, world, fields, dots, brush)

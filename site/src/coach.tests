@@ -1,0 +1,16 @@
+import ./rail { Settings }
+
+fn advice_after_pulling_to(x: F32) -> Text {
+  var world = World(1)
+  world.grab(60)
+  world.pull(x)
+  for _ in 0..15 { world.step(Settings { speed: 6, band: 12 }) }
+  advice(world)
+}
+
+test "the coach tells a gentle drag from a hurried one, and from one that goes backward" {
+  expect advice(World(1)).starts_with("Press on the slab")
+  expect advice_after_pulling_to(62).starts_with("Ease it")
+  expect advice_after_pulling_to(100).starts_with("Too fast!")
+  expect advice_after_pulling_to(58).starts_with("A band that goes backward")
+}

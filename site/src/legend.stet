@@ -1,0 +1,33 @@
+// Counts each impurity afresh, so that anyone can see that none is lost.
+import ./impurity { Kind }
+import ./lab
+
+table habit(kind: Kind) -> Str {
+  :copper  => "Strongly prefers the melt"
+  :gallium => "Mildly prefers the melt"
+  :boron   => "Prefers the solid"
+}
+
+pub view Legend() {
+  live passes = lab.world.furnace.passes()
+
+  <div class="legend">
+    <span class="passes">{@passes.with_noun("pass", "passes")}</span>
+    for kind in Kind.all { <Entry kind={kind}/> }
+  </div>
+}
+
+view Entry(kind: Kind) {
+  live total = lab.world.furnace.slab.specks.count(speck => speck.kind == kind)
+  live marked = lab.world.count_marked(kind)
+
+  <button
+    class="plain entry {kind.name}"
+    aria-pressed={lab.spotlight == kind}
+    data-tip="{habit(kind)}. Press to see it alone."
+    on.click={lab.toggle_spotlight(kind)}
+  >
+    <b>"{kind.title} {@total.with_commas()}"</b>
+    <small>"{@marked.with_commas()} in the piece"</small>
+  </button>
+}

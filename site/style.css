@@ -46,3 +46,15 @@ label.control { width: 9rem; }
 .entry:hover { background: #141b2c; }
 .entry[aria-pressed=true] { box-shadow: inset 0 0 0 1px var(--speck); }
 .entry small { color: #8fa1bd; }
+
+/* On a phone the coach always has room for its longest sentence, so that the picture keeps still. */
+@media (max-width: 50rem) {
+  main > header, main > footer { padding-inline: 0.75rem; }
+  main > header { justify-content: space-between; column-gap: 0; }
+  h1 { font-size: 1.2rem; }
+  .legend { width: 100%; justify-content: center; gap: 0; }
+  .passes { order: 1; width: 100%; margin: 0; text-align: center; }
+  .entry { width: 33%; padding-inline: 0.35rem; font-size: 0.8rem; }
+  .coach { min-height: 2lh; font-size: 0.85rem; }
+  .controls { column-gap: 1rem; }
+}

@@ -143,3 +143,35 @@ test "pressing an impurity shows it alone, in the slab and the chart, until it's
   viewer.look_after(200ms)
   expect viewer.across(30.0, 110.0, 9.0).any(is_green)
 }
+
+test "the keys work the bench, and the help lists them" {
+  tab = open_tab("/")
+  tab.press("p")
+  expect tab.texts(css(".coach")) == ["Time is stopped."]
+  tab.press("f")
+  expect tab.attribute("4×", "aria-pressed") == "true"
+  tab.press("f")
+  expect tab.attribute("1×", "aria-pressed") == "true"
+
+  expect not tab.is_disabled("Send a ring")
+  tab.press("r")
+  expect tab.is_disabled("Send a ring")
+  tab.press("n")
+  expect tab.texts(css(".coach")) == ["Here comes a raw slab."]
+
+  tab.click("How it works")
+  expect tab.is_visible("Saw off the marked piece")
+  tab.click("Close")
+  expect not tab.is_visible("Saw off the marked piece")
+}
+
+test "on a phone the page fits, and a press melts the slab just if it's on the bench" {
+  set_time_limit(5m)
+  viewer = Viewer(width: 390, height: 800)
+  expect not viewer.tab.overflows_horizontally(css("html"))
+  viewer.press_at(50.0, y: 45.0)
+  viewer.tab.pointer_up()
+  viewer.press_at(100.0)
+  viewer.look_after(1s)
+  expect viewer.sees_melt(100.0) and not viewer.sees_melt(54.0)
+}

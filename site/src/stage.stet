@@ -54,13 +54,19 @@ fn place_in_scene(event: PointerEvent) -> Vec2 {
   camera.top_left + vec2(F32(event.x), F32(event.y)) / size * camera.size
 }
 
+// A press on the chart or the shelf does nothing.
+fn press(event: PointerEvent) {
+  at = place_in_scene(event)
+  if event.button == 0 and at.y < layout.bracket_y { lab.grab(at.x) }
+}
+
 pub view Stage() {
   <div class="stage">
     <canvas
       role="img"
       aria-label="A slab of crystal, speckled with impurities, and the ring heaters that melt it. Press on it and drag to guide a ring."
       on.mount={@screen = element}
-      on.pointerdown={lab.grab(place_in_scene(event).x)}
+      on.pointerdown={press(event)}
       on.pointermove={lab.pull(place_in_scene(event).x)}
       on.pointerup={lab.let_go()}
       on.pointercancel={lab.let_go()}

@@ -80,3 +80,15 @@ test "a discarded slab takes its rings with it, and leaves nothing on the shelf"
   expect world.phase == :refining and world.mark is none
   expect world.rail.rings.is_empty() and world.shelf.recent.is_empty()
 }
+
+test "the help's challenge can be met, by many narrow bands" {
+  set_time_limit(3m)
+  var world = World(1)
+  world.choose(:superb)
+  while world.rail.started < 24 or not world.is_still() {
+    if world.rail.started < 24 and world.rail.head_start() > 28 { world.send_ring() }
+    world.step(Settings { speed: 6, band: 8 })
+  }
+
+  expect (world.mark?.millimeters() else 0) >= 160
+}

@@ -1,0 +1,57 @@
+// The keyboard's shortcuts, and a dialog that explains them and zone refining.
+import widgets/dialog { Dialog }
+import widgets/shortcuts { Command }
+import ./lab { Pace }
+
+pub type Shortcut = send_ring | saw | new_slab | pause | hurry | help
+
+const commands: List<Command<Shortcut>> = [
+  Command { id: Shortcut.send_ring, label: "Send a ring", keys: "r" },
+  Command { id: Shortcut.saw, label: "Saw off the marked piece", keys: "s" },
+  Command { id: Shortcut.new_slab, label: "Start a new slab", keys: "n" },
+  Command { id: Shortcut.pause, label: "Stop or start time", keys: "p" },
+  Command { id: Shortcut.hurry, label: "Run time fast or normally", keys: "f" },
+  Command { id: Shortcut.help, label: "Show this help", keys: "?" },
+]
+
+var listener = shortcuts.Listener()
+var is_open = false
+
+pub fn press(key: KeyEvent) {
+  shortcut = @listener.press(key, commands) else return
+  match shortcut {
+    :send_ring => lab.send_ring()
+    :saw => lab.saw()
+    :new_slab => lab.discard_slab()
+    :pause => toggle(:paused)
+    :hurry => toggle(:fast)
+    :help => @is_open = true
+  }
+}
+
+fn toggle(pace: Pace) {
+  lab.set_pace(if lab.pace == pace { :normal } else { pace })
+}
+
+pub view Help() {
+  <button class="ghost small" on.click={@is_open = true}>"How it works"</button>
+  if @is_open {
+    <Dialog aria-label="Zone refining" on.close={@is_open = false}>
+      <div class="stack">
+        <h2>"Zone refining"</h2>
+        <p>
+          "Most impurities fit a liquid better than a crystal. So a molten band picks them up at its "
+          "leading edge, keeps most of them as its trailing edge freezes, and leaves them at the far "
+          "end. Boron prefers the solid, and creeps the other way."
+        </p>
+        <p>
+          "Each speck stands for one atom in 10,000 of a 2 mm slice, so a raw slab is about 99.7% "
+          "pure. The marked piece is the longest one that, taken as a whole, meets the purity you chose. "
+          "Can you keep 160 mm at 99.99%?"
+        </p>
+        <shortcuts.Sheet commands={commands}/>
+        <button on.click={@is_open = false}>"Close"</button>
+      </div>
+    </Dialog>
+  }
+}

@@ -23,7 +23,9 @@ h1 { margin: 0; font: 400 1.5rem/1.2 Georgia, serif; color: #dcecff; white-space
 .labels > div { position: absolute; translate: -50% -50%; white-space: nowrap; text-align: center; }
 .labels .mark { padding: 0.2em 0.9em; border-radius: 1em; font-size: 1.15em; font-weight: 600; color: #06121f; background: #d9f3ff; }
 .labels .unmet { font-weight: 400; color: inherit; background: none; }
-.labels .limit { color: #d9f3ff; }
+.labels .limit, .labels b { color: #d9f3ff; }
+.labels .caption, .labels .kept { translate: -50% 0; }
+.labels em { color: #ffc46b; }
 
 main > footer { display: grid; gap: 0.6rem; padding: 0.7rem 1.5rem 0.9rem; border-top: 1px solid #1a2233; background: #0b0f1a; }
 .controls { display: flex; flex-wrap: wrap; justify-content: center; align-items: end; gap: 0.75rem 1.75rem; }

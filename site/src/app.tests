@@ -91,12 +91,12 @@ test "the saw cuts at the mark, the piece lands on the shelf, and a raw slab fol
   marked = viewer.tab.texts(css(".entry small")).sum(text => text.cut(' ').0.to_int() else 0)
   expect 0 <= 5 * viewer.marked_millimeters() - marked < 30
 
-  // The blade is halfway down, and its sparks fly wider than it is.
+  // The blade is halfway down, and sparks are white hot at its tip.
   length = viewer.marked_millimeters()
   cut = viewer.place_of(".mark") + F64(length) / 4.0
   viewer.look_after(1500ms)
   expect not is_dark(viewer.color(cut - 1.5, -7.0)) and not is_dark(viewer.color(cut + 1.5, -7.0))
-  expect viewer.across(cut - 6.0, cut + 6.0, 9.0)
+  expect viewer.down(cut + 0.5, 11.0, 16.0)
     .any(color => color.r > 240 and color.g > 220 and color.b > 150)
   expect is_dark(viewer.color(10.0, 57.0))
 

@@ -9,19 +9,20 @@ import ./shelf { slot_count }
 pub view Labels() {
   live mark = lab.world.mark
   live purity = lab.world.purity
+  live is_in_chucks = lab.world.phase is not :loading | :shelving
 
   <div class="labels">
-    if @mark is some(piece) {
+    if @is_in_chucks and @mark is some(piece) {
       <Label class="mark" x={F32(piece.from + piece.to) / 2} y={bracket_y}>
         "Keep {piece.millimeters()} mm"
       </Label>
-    } else {
+    } else if @is_in_chucks {
       <Label class="mark unmet" x={slab_size.x / 2} y={bracket_y}>
         "Nothing is pure enough yet"
       </Label>
     }
     <Label class="limit" x={-6} y={chart.level_of(F32(@purity.limit))}>{@purity.title}</Label>
-    <Label class="caption" x={slab_size.x / 2} y={chart_floor + 1.8}>
+    <Label class="caption" x={slab_size.x / 2} y={chart_floor + 0.9}>
       "Specks along the slab, on a log scale"
     </Label>
     <ShelfLabels/>
@@ -33,11 +34,13 @@ view ShelfLabels() {
   live shift = gems.shift(lab.world)
 
   if @stock.recent.is_empty() {
-    <Label x={slab_size.x / 2} y={shelf_y + 3}>"The pieces that you keep go on this shelf"</Label>
+    <Label class="caption" x={slab_size.x / 2} y={shelf_y + 1.6}>
+      "The pieces that you keep go on this shelf"
+    </Label>
   }
   for slot, kept in @stock.recent key slot {
     if F32(slot) + @shift > F32(slot_count - 1) { continue }
-    <Label class="kept" x={slot_x(F32(slot) + @shift)} y={shelf_y + 3.2}>
+    <Label class="kept" x={slot_x(F32(slot) + @shift)} y={shelf_y + 1.3}>
       <b>"{kept.piece.millimeters()} mm"</b>
       if @stock.record(kept.purity) == kept.piece.millimeters() { <em>" best"</em> }
       <div>
@@ -48,7 +51,7 @@ view ShelfLabels() {
   }
 }
 
-// Centers its words on a place in the scene.
+// Puts its words at a place in the scene.
 view Label(x: F32, y: F32, children: view(), ...div) {
   percent = (vec2(x, y) - scene.top_left) / scene.size * 100
   <div style.left="{percent.x}%" style.top="{percent.y}%" ...>children()</div>

@@ -34,7 +34,7 @@ fn light_through_slab(at: Vec2, fields: Fields, time: F32) -> Rgb {
   clear = exp(-dirt * 3) * smoothstep(middle + 1, middle - 1 - below * 0.3, (x - middle).abs())
   rays = noise(vec2(x * 0.22, time * 0.25)) * (0.4 + noise(vec2(x * 0.8, 9 + time * 0.4)))
   color = ice.mix(rainbow(x * 0.06 + time * 0.03), 0.28)
-  color * (clear * (0.12 + rays * rays) * 0.24 * exp(-below / 6))
+  color * (clear * (0.2 + rays * rays) * 0.42 * exp(-below / 6.5))
 }
 
 fn with_rail(behind: Rgb, at: Vec2, brush: Brush) -> Rgb {

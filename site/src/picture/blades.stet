@@ -42,7 +42,7 @@ fn disc(at: Vec2, brush: Brush) -> Rgba {
   (radius, angle) = (at.length(), at.y.atan2(at.x + 0.0001))
   teeth = 0.91 + 0.08 * fract((angle + brush.time * 9) * 5.093)
   sheen = 0.7 + 2.6 * bell(sin(angle - 0.9), 0.4) + noise(vec2(radius * 30, 0)) * 0.7
-  face = (steel * sheen).mix(rgb(0.9, 0.9, 1), smoothstep(0.84, 0.88, radius))
+  face = (steel * sheen).mix(rgb(0.55, 0.6, 0.75), smoothstep(0.84, 0.88, radius))
   color = face.mix(steel * 0.3, smoothstep(0.2, 0.17, radius))
   color.with_alpha(brush.cover((radius - teeth) * radii.x))
 }

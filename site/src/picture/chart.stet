@@ -54,9 +54,10 @@ pub fn draw(edit pass: RenderPass, dots: [Dot], purity: Purity, presence: F32, b
 
 fn Bar.total(self) -> F32 { @copper + @gallium + @boron }
 
-// Each kind colors its share of the bar.
+// Each kind colors its share of the bar. Its very edges are left out, or a kind that has no share
+// could color them.
 fn Bar.color_at(self, uv: Vec2, brush: Brush) -> Rgba {
-  below = (1 - uv.y) * @total()
+  below = mix(0.999, 0.001, uv.y) * @total()
   color = color_of(
     if below < @boron { :boron } else if below < @boron + @gallium { :gallium } else { :copper }
   )

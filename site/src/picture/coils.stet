@@ -5,8 +5,8 @@ import shading {
   Quad, Rgb, Rgba, Vec2, exp, fract, rgb, saturate, smoothstep, step, transparent, vec2,
 }
 import ../freezing { haste }
-import ../rail { Rail, Ring }
-import ./layout { axis_y, rail_y }
+import ../rail { Rail, Ring, overrun }
+import ./layout { axis_y, rail_y, slab_size }
 import ./paint { Brush, bell, ember, metal, over, quad_between, steel, to_box }
 
 // The loops are seen a little from one side, so each is a narrow ellipse.
@@ -21,33 +21,39 @@ pub fn draw_behind(edit pass: RenderPass, rail: Rail, band: F32, brush: Brush) {
     rings,
     :add,
     ring => Quad.square(vec2(ring.x, axis_y), glow_radius),
-    (pixel, ring) => {
-      distance = ((pixel.position_2d() - vec2(ring.x, axis_y)) * vec2(1.4, 1)).length()
-      ember.with_alpha(
-        ring.power * 0.5 * exp(-distance / 8) * smoothstep(glow_radius, 15, distance)
-      )
-    },
+    (pixel, ring) => ember.with_alpha(light_on_wall(pixel.position_2d(), ring)),
   )
   pass.draw_quads(
     rings,
     :premultiplied,
     ring => bounds(ring, ring.x, band),
-    (pixel, ring) => { loops(pixel.position_2d(), ring, band, 1, brush) },
+    (pixel, ring) => loops(pixel.position_2d(), ring, band, 1, brush) * opacity(ring),
   )
 }
 
 pub fn draw_in_front(edit pass: RenderPass, rail: Rail, band: F32, brush: Brush) {
-  (rings, hand) = (gpu.Buffer.of(rail.rings), rail.hand)
+  hand = rail.hand
   pass.draw_quads(
-    rings,
+    gpu.Buffer.of(rail.rings),
     :premultiplied,
     ring => bounds(ring, hand, band),
     (pixel, ring) => {
       at = pixel.position_2d()
       behind = over(loops(at, ring, band, -1, brush), leash(at, ring, hand, brush))
-      over(carriage(at - vec2(ring.x, rail_y), ring, band, brush), behind)
+      over(carriage(at - vec2(ring.x, rail_y), ring, band, brush), behind) * opacity(ring)
     },
   )
+}
+
+// The motor's rings fade in and out at the ends of their run.
+fn opacity(ring: Ring) -> F32 {
+  beyond_slab = max(-ring.x, ring.x - slab_size.x)
+  if ring.is_held { 1 } else { saturate((overrun - beyond_slab) / 3) }
+}
+
+fn light_on_wall(at: Vec2, ring: Ring) -> F32 {
+  distance = ((at - vec2(ring.x, axis_y)) * vec2(1.4, 1)).length()
+  ring.power * opacity(ring) * 0.5 * exp(-distance / 8) * smoothstep(glow_radius, 15, distance)
 }
 
 fn bounds(ring: Ring, hand: F32, band: F32) -> Quad {

@@ -38,15 +38,21 @@ pub fn color_at(at: Vec2, here: Sample, part: Part, brush: Brush) -> Rgba {
 fn solid(at: Vec2, here: Sample, depth: F32, brush: Brush) -> Rgb {
   dirt = here.dirt()
   cloudiness = (1 - exp(-dirt * 1.5)) * smoothstep(0, 0.9, dirt)
-  milk = tint(here.haze).mix(rgb(0.75, 0.68, 1), 0.85 * exp(-dirt * 0.2))
-    * (0.1 + 0.3 * clouds(at * 0.25))
-  body = glass(at, brush).mix(milk, cloudiness) * mix(grains(at, brush), 1, here.regrown)
+  body = glass(at, brush).mix(milk(at, here), cloudiness) * mix(grains(at, brush), 1, here.regrown)
 
   // The edges are beveled, and the light comes from above.
   bevel = brush.cover(depth - 1.5) * mix(0.7, -0.3, at.y / slab_size.y)
   highlights = brush.line(depth - 1.5, 0.08) * 0.22 + exp(-max(depth, 0) * 5) * 0.9
   cool = body * (1 + bevel) + rgb(0.6, 0.8, 1) * highlights
   cool * (1 - 0.75 * saturate(here.temperature)) + incandescence(here.temperature)
+}
+
+// A little dirt makes a pale lilac cloud, and a lot makes a dark one that's stained by its specks.
+fn milk(at: Vec2, here: Sample) -> Rgb {
+  stain = tint(here.haze)
+  (pale, dark) =
+    (rgb(0.17, 0.16, 0.34) + stain * 0.05, rgb(0.025, 0.008, 0.06) + stain * stain * 0.13)
+  pale.mix(dark, smoothstep(1.2, 4, here.dirt())) * (0.45 + 1.1 * clouds(at * 0.25))
 }
 
 // The color of a mixture of impurities.

@@ -1,7 +1,7 @@
 // The state of the slab as small textures, which shaders can read smoothly between cells.
 import gpu
 import graphics { Frame, Texture }
-import shading { Camera2d, Quad, Vec2, Vec3, rgba, smoothstep, transparent }
+import shading { Camera2d, Quad, Vec2, Vec3, rgb, rgba, smoothstep, transparent }
 import ../cells { cell_count, columns, rows }
 import ../furnace { Furnace }
 import ./layout { slab_size }
@@ -23,12 +23,8 @@ fn render_cells(edit frame: Frame, furnace: Furnace) -> Texture {
   temperatures = gpu.Buffer.of(furnace.heat.temperatures)
   freezes = gpu.Buffer.of(furnace.freezes)
   frame.render_to_texture(columns, rows, transparent, (edit pass) => pass.fill(pixel => {
-    cell = min(pixel.row(), rows - 1) * columns + min(pixel.column(), columns - 1)
-    shading.rgb(
-      temperatures.items().get(cell) else 0,
-      F32(min(freezes.items().get(cell) else 0, 1)),
-      0,
-    )
+    cell = pixel.row() * columns + pixel.column()
+    rgb(temperatures.items()[cell], F32(min(freezes.items()[cell], 1)), 0)
   }))
 }
 

@@ -24,5 +24,5 @@ fn color_at(at: Vec2, from: F32, to: F32, brush: Brush) -> Rgba {
   cuts = brush.line(to_cut, 0.26) * dashes * step(at.y, bracket_y)
   arrows = brush.cover(to_cut - 1 + (at.y - top) * 0.55)
   bracket = brush.line(at.y - bracket_y, 0.26) * step(from, at.x) * step(at.x, to)
-  (chalk * 2).with_alpha(max(max(cuts, arrows), bracket))
+  chalk.with_alpha(max(max(cuts, arrows), bracket))
 }

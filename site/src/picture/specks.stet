@@ -53,6 +53,6 @@ fn Dot.color_at(self, at: Vec2, opacity: F32, brush: Brush) -> Rgba {
   back = @tail - @head
   along = saturate((at - @head).dot(back) / (back.length_squared() + 0.05))
   distance = (at - @head - back * along).length() - @radius * (1 - 0.6 * along)
-  color = color_of(@kind) * mix(1.3, 1.9, @glow)
+  color = color_of(@kind) * mix(1.2, 1.45, @glow)
   color.with_alpha(brush.cover(distance) * (1 - 0.8 * along) * opacity)
 }

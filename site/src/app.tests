@@ -1,6 +1,6 @@
 import test_tabs { becomes_true, css, open_tab, wait }
 import ./viewer {
-  Viewer, is_blue, is_dark, is_green, is_orange, is_pink, is_red, is_white, is_yellow,
+  Viewer, is_clear, is_dark, is_green, is_orange, is_pink, is_red, is_white, is_yellow,
 }
 
 with test_tabs
@@ -100,10 +100,15 @@ test "the saw cuts at the mark, the piece lands on the shelf, and a raw slab fol
     .any(color => color.r > 240 and color.g > 220 and color.b > 150)
   expect is_dark(viewer.color(10.0, 57.0))
 
-  viewer.look_after(5s)
+  // The dirty end has fallen out of the chucks, and the piece hasn't left them yet.
+  viewer.look_after(2s)
+  expect is_dark(viewer.color(110.0, 4.0)) and not is_dark(viewer.color(110.0, 34.0))
+  expect not is_dark(viewer.color(cut - 10.0, 4.0))
+
+  viewer.look_after(3s)
   expect viewer.text(".kept b") == "{length} mm" and viewer.text(".kept em") == "best"
   expect viewer.text(".kept div") == "99.9% in 2 passes"
-  expect is_blue(viewer.color(10.0, 57.0)) and is_dark(viewer.color(35.0, 57.0))
+  expect is_clear(viewer.color(10.0, 57.0)) and is_dark(viewer.color(35.0, 57.0))
   expect viewer.text(".mark") == "Nothing is pure enough yet"
   expect not is_dark(viewer.color(110.0, 12.0))
 }
@@ -174,4 +179,25 @@ test "on a phone the page fits, and a press melts the slab just if it's on the b
   viewer.press_at(100.0)
   viewer.look_after(1s)
   expect viewer.sees_melt(100.0) and not viewer.sees_melt(54.0)
+}
+
+test "after five passes the slab is yellow at one end, dirty at the other, and clear between" {
+  set_time_limit(5m)
+  viewer = Viewer()
+  viewer.tab.click("4×")
+  wait(7s)
+  viewer.tab.click("Autopilot")
+  viewer.look_after(6s)
+  expect viewer.text(".passes") == "5 passes"
+  expect viewer.text(".coach") == "Saw off the marked piece, or sweep again to make it longer."
+
+  (near, middle, far) =
+    (viewer.down(1.0, 1.0, 23.0), viewer.down(45.0, 1.0, 23.0), viewer.down(117.0, 1.0, 23.0))
+  expect near.count(is_yellow) > 10 and not far.any(is_yellow)
+  expect far.count(is_green) > 5 and not near.any(is_green)
+  expect middle.count(is_clear) * 2 > middle.size and far.count(is_clear) * 4 < far.size
+
+  // Light falls through the clear part alone.
+  (lit, shaded) = (viewer.across(35.0, 45.0, 27.0), viewer.across(108.0, 118.0, 27.0))
+  expect lit.sum(color => color.g) > 2 * shaded.sum(color => color.g)
 }

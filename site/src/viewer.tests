@@ -74,4 +74,4 @@ pub fn is_pink(c: TestColor) -> Bool { c.r > 170 and c.r > c.g + 50 and c.b > c.
 pub fn is_yellow(c: TestColor) -> Bool { c.r > 170 and c.g > c.r - 40 and c.g > c.b + 60 }
 pub fn is_red(c: TestColor) -> Bool { c.r > 200 and c.g < 120 and c.b < 120 }
 pub fn is_white(c: TestColor) -> Bool { c.r > 170 and c.g > 190 and c.b > 200 }
-pub fn is_blue(c: TestColor) -> Bool { c.b > 70 and c.b > c.r + 20 }
+pub fn is_clear(c: TestColor) -> Bool { c.b > 70 and c.b > c.g + 10 and c.g > c.r + 10 }

@@ -25,7 +25,8 @@ pub fn dots_of(slab: Slab) -> List<Dot> {
   })
 }
 
-// Brings the dots up to date, once in each frame.
+// Brings the dots up to date, once in each frame. Every slab lists its kinds in the same order, so
+// the dots serve for the next one too.
 pub fn follow(edit dots: List<Dot>, slab: Slab) {
   for id, speck in slab.specks {
     edit dot = dots[id]

@@ -43,6 +43,10 @@ test "a ring hangs from the rail, and its lamp turns red while it's hurried" {
   expect viewer.across(44.0, 56.0, 27.0).any(is_orange)
   expect not viewer.across(64.0, 76.0, 27.0).any(is_orange)
 
+  // The far half of its right loop shows below the slab, and it lights the wall.
+  expect viewer.across(53.6, 55.5, 26.0).any(is_orange)
+  expect viewer.color(50.0, 30.0).r > viewer.color(90.0, 30.0).r + 30
+
   // At its top speed, it covers 24 of these cells in the first second.
   viewer.point_at(115.0)
   viewer.look_after(1s)

@@ -25,14 +25,14 @@ stet test --thorough --scripts   # the page's tests need Chromium
 ## What's proved
 
 - **The slab always holds the same count of each impurity:** 2,000 of copper, 1,600 of gallium and 300 of boron. (slab.stet)
-- **Impurities move only through molten cells.** In each step, a speck in a solid cell doesn't move at all, and one in the melt ends in a cell that's joined to where it began by molten cells, side to side. After the step, the molten cells are just those that are at or above the melting point. (furnace.stet, pools.stet)
+- **Impurities move only through molten cells.** In each step, a speck in a solid cell doesn't move at all, and one in the melt ends in a cell that's joined to where it began by molten cells, side to side. (furnace.stet, pools.stet)
 - **The marked piece meets the chosen purity, and no longer piece does.** Nothing is marked only if no piece meets it. This holds after every step and every action. (assay.stet, world.stet)
 - The saw runs only on a slab that's all solid, and a piece on the shelf has no more specks than its purity allows. (world.stet, shelf.stet)
 
 ## What's only tested
 
 - That refining works: a calm pass herds copper and gallium to the far end, a slower one cleans better, boron gathers at the near end, and a hurried pass leaves stripes. These tests use fixed seeds.
-- How the rings move and heat the slab, the autopilot, that the piece on the shelf is the one that was marked, and that each purity's percentage matches its limit.
+- How the rings move and melt the slab, which cell a speck's place is in, the autopilot, that the piece on the shelf is the one that was marked, and that each purity's percentage matches its limit.
 - What's shown. site/src/app.tests opens the page with a GPU, looks for the slab, the melt, the specks, the rings, the mark, the chart, the saw and the shelf, and reads the labels. That GPU is in software, so the frame rate on a real one hasn't been measured.
 
 ## The code

@@ -47,14 +47,7 @@ pub spec fn is_best(mark: Piece?, specks: [Speck], purity: Purity) -> Bool {
 pub fn longest_pure_piece(specks: [Speck], purity: Purity) -> Piece? {
   claim is_best(result, specks, purity)
 
-  before = counts_before(specks)
-  prove every from in 0..=columns {
-    every to in from..=columns {
-      before[to] - before[from] == specks.count(speck => from <= speck.place.column() < to)
-    }
-  }
-
-  longest_within(before, purity.limit)
+  longest_within(counts_before(specks), purity.limit)
 }
 
 // How many specks are to the left of each cut.

@@ -1,5 +1,5 @@
 import ./assay { Purity, longest_pure_piece, millimeters_per_column }
-import ./cells { columns }
+import ./cells { cell_count, columns, rows }
 import ./impurity { Kind }
 import ./rail { Rail }
 
@@ -76,6 +76,22 @@ test "a ring that stands still stirs its band, and moves nothing outside it" {
 
     if 56 <= before.place.column() < 64 { expect after != before }
   }
+}
+
+// A ring that stands still is the slowest of all, so it shows up any drift in the currents.
+test "the currents keep the specks as thick at the edges of a pool as inside it" {
+  set_time_limit(2m)
+  (x, band) = (F32(each(1, 60, 119)), F32(each(8, 13, 20)))
+  var furnace = Furnace(1), visits = List.filled(cell_count, 0)
+  for step in 0..900 {
+    furnace.step([Ring { x, power: 1 }], band)
+    if step < 300 { continue }
+    for speck in furnace.slab.specks { visits[speck.place.cell()] += 1 }
+  }
+
+  pool = List.filled_by(cell_count, cell => Int(cell)).filter(cell => furnace.slab.molten[cell])
+  even_share = pool.sum(cell => visits[cell]) / pool.size
+  for cell in pool { expect even_share / 2 < visits[cell] < even_share * 2 }
 }
 
 test "the currents don't pile specks against the end of the slab" {
@@ -181,4 +197,53 @@ test "36 mm/s leaves stripes and more copper than 18 mm/s, which leaves no strip
   expect hurried.furnaces.all(furnace => furnace.stripes() >= 8)
   expect calm.furnaces.all(furnace => furnace.stripes() == 0)
   expect hurried.left_behind(:copper) > calm.left_behind(:copper)
+}
+
+// Tries each speed with each band, and lists the trials that teach zone refining wrongly.
+// slow/every_setting.sh calls this too.
+fn wrong_lessons(speeds: [Int], bands: [Int]) -> List<Text> {
+  var trials = Map<(Int, Int), Trial>(), wrong = List<Text>()
+  for speed in speeds {
+    for band in bands { trials[(speed, band)] = Trial(speed, band) }
+  }
+
+  for setting, trial in trials {
+    name = "{setting.0} mm/s with {setting.1} mm"
+    if trial.left_behind(:copper) >= 500.0 { wrong.push("{name} hardly refines") }
+    for rival, other in trials {
+      is_slower_or_wider = setting.0 <= rival.0 and setting.1 >= rival.1
+      for kind in [Kind.copper, :gallium] {
+        if is_slower_or_wider and trial.left_behind(kind) > other.left_behind(kind) + chance {
+          wrong.push("{name} leaves more {kind.name} than {rival.0} mm/s with {rival.1} mm")
+        }
+      }
+    }
+  }
+
+  wrong
+}
+
+test "while the lamp is green, going slower or widening the band never cleans worse" {
+  set_time_limit(15m)
+  expect wrong_lessons([4, 8, 12, 18], [16, 22, 30, 40]) == []
+}
+
+// The sliders move 2 at a time.
+type GreenSpeed = Int where 4 <= it <= 18 and it % 2 == 0
+type Band = Int where 16 <= it <= 40 and it % 2 == 0
+
+test "any green pass carries off most of the copper, less of the gallium, and leaves no marks" (
+  seed: u16,
+  speed: GreenSpeed,
+  band: Band,
+) {
+  set_time_limit(2m)
+  raw = Furnace(seed)
+  var furnace = copy raw
+  furnace.send_ring(speed, band)
+  percent_left =
+    [Kind.copper, :gallium].map(kind => furnace.left_behind(kind) * 100 / raw.left_behind(kind))
+  expect percent_left[0] < 50 and percent_left[0] < percent_left[1]
+  expect furnace.stripes() == 0
+  for top in 0..=rows - 6 { expect furnace.streak(top) <= 40.0 }
 }

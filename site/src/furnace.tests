@@ -83,7 +83,7 @@ test "the currents keep the specks as thick at the edges of a pool as inside it"
   set_time_limit(2m)
   (x, band) = (F32(each(1, 60, 119)), F32(each(8, 13, 20)))
   var furnace = Furnace(1), visits = List.filled(cell_count, 0)
-  for step in 0..900 {
+  for step in 0..3000 {
     furnace.step([Ring { x, power: 1 }], band)
     if step < 300 { continue }
     for speck in furnace.slab.specks { visits[speck.place.cell()] += 1 }

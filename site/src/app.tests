@@ -92,8 +92,9 @@ test "the saw cuts at the mark, the piece lands on the shelf, and a raw slab fol
   expect viewer.text(".entry b") == "Copper 2,000 | Gallium 1,600 | Boron 300"
 
   // This purity allows five specks to a millimeter, and the longest piece uses nearly all of those.
+  // It stops at the dirty end, where one more column would add about a hundred.
   marked = viewer.tab.texts(css(".entry small")).sum(text => text.cut(' ').0.to_int() else 0)
-  expect 0 <= 5 * viewer.marked_millimeters() - marked < 30
+  expect 0 <= 5 * viewer.marked_millimeters() - marked < 100
 
   // The blade is halfway down, and sparks are white hot at its tip.
   length = viewer.marked_millimeters()

@@ -1,6 +1,7 @@
 // What happens to the impurities where the melt is about to freeze. This is what refines the slab.
 import shading { Vec2, mix, saturate, smoothstep }
-import ./cells { Hop, Place, cell_count, steps_per_cell }
+import ./cells { Hop, Place, columns, steps_per_cell }
+import ./crowding { Crowding }
 import ./dice { Dice }
 import ./heat { Heat }
 import ./impurity { Kind }
@@ -13,7 +14,7 @@ pub const safe_speed: F32 = 9
 const reckless_speed: F32 = 17
 
 // How many cells a speck can be pushed or drawn in one step.
-const reach = 3
+const reach = 4
 
 // How hurried a speed is, from 0.0 to 1.0.
 pub fn haste(speed: F32) -> F32 { smoothstep(safe_speed, reckless_speed, speed.abs()) }
@@ -26,7 +27,7 @@ pub fn is_surging(step: u32) -> Bool { step % 24 < 6 }
 pub fn segregate(edit slab: Slab, heat: Heat, is_surging: Bool, edit dice: Dice) {
   claim moved_only_through_melt(old slab, slab.specks) and slab.molten == old slab.molten
 
-  crowds = count_by_cell(slab)
+  crowding = Crowding(slab)
   for id in 0..slab.specks.size {
     (kind, place) = (slab.specks[id].kind, slab.specks[id].place)
     if not slab.is_molten_at(place) { continue }
@@ -34,25 +35,22 @@ pub fn segregate(edit slab: Slab, heat: Heat, is_surging: Bool, edit dice: Dice)
       if kind.drawn > 0 and dice.chance(F32(kind.drawn)) { draw_in(edit slab, id, heat) }
     } else {
       speed = heat.growth_speed(place.column(), place.row())
-      trapped = percent_trapped(kind, speed, F32(crowds[place.cell()]), is_surging)
-      if not dice.chance(trapped) { push_out(edit slab, id, heat) }
+      trapped = percent_trapped(kind, speed, crowding.at(place.column(), kind), is_surging)
+      if dice.chance(trapped) { continue }
+      push_out(edit slab, id, heat)
+      carry_off(edit slab, id, heat, speed, edit dice)
     }
   }
 }
 
-fn count_by_cell(slab: Slab) -> List<u32> {
-  var counts = List.filled(cell_count, u32(0))
-  for speck in slab.specks { counts[speck.place.cell()] += 1 }
-  counts
-}
-
-// A slow crystal has more time to turn a speck away. A melt that's crowded with them can't take
-// any more, which is why the dirty end is a length of the slab and not a sliver.
+// A slow crystal has more time to turn a speck away, and so has a hurried one between its surges. A
+// melt that's crowded with them can't take any more, which is why the dirty end is a length of the
+// slab and not a sliver.
 fn percent_trapped(kind: Kind, speed: F32, crowd: F32, is_surging: Bool) -> F32 {
   if kind.sticks == 100 { return 100 }
-  calm = F32(kind.sticks) * mix(0.3, 1.3, saturate(speed / safe_speed))
+  calm = F32(kind.sticks) * mix(0.3, 1.3, saturate(speed / safe_speed) - haste(speed) / 2)
   surge = if is_surging { haste(speed) } else { 0 }
-  mix(calm, 100, max(surge, smoothstep(8, 36, crowd)))
+  mix(calm, 100, max(surge, smoothstep(6, 9, crowd)))
 }
 
 // If there's no melt left to go to, the speck is frozen in after all.
@@ -64,6 +62,27 @@ fn push_out(edit slab: Slab, id: Size, heat: Heat) {
     if heat.melts(place.cell()) { return }
     slab.move(id, hop_toward(heat.slope(place.column(), place.row())))
   }
+}
+
+// A speck that's turned away is stirred in anywhere across the pool, so a wider band thins it out
+// more. Even a little haste leaves no time for that, and it stays at the edge for the next surge.
+fn carry_off(edit slab: Slab, id: Size, heat: Heat, speed: F32, edit dice: Dice) {
+  claim moved_only_through_melt(old slab, slab.specks) and slab.molten == old slab.molten
+
+  place = slab.specks[id].place
+  hop = hop_toward(heat.slope(place.column(), place.row()))
+  hops = F32(hops_across(slab, place, hop) + 1) * dice.roll() * (1 - haste(speed)).powi(3)
+  for _ in 0..hops.to_int_clamped(0, columns) { slab.move(id, hop) }
+}
+
+// How many such hops lead to the far side of the pool.
+fn hops_across(slab: Slab, start: Place, hop: Hop) -> Int {
+  var place = start, hops = 0
+  while place.after(hop) is some(next) and slab.is_molten_at(next) {
+    (place, hops) = (next, hops + 1)
+  }
+
+  hops
 }
 
 fn draw_in(edit slab: Slab, id: Size, heat: Heat) {

@@ -41,8 +41,8 @@ fn Furnace.stripes(self) -> Int {
 test "a calm pass herds copper to the far end, and gallium less well, and leaves no stripes" {
   furnace = swept(1, 6)
   expect furnace.passes() == 1 and furnace.stripes() == 0
-  expect furnace.share(:copper, 108, columns) > 35
-  expect 17 < furnace.share(:gallium, 108, columns) < 30
+  expect furnace.share(:copper, 108, columns) > 60
+  expect 44 < furnace.share(:gallium, 108, columns) < 57
 }
 
 test "several passes gather boron at the near end, and clear the middle" {
@@ -197,6 +197,18 @@ test "36 mm/s leaves stripes and more copper than 18 mm/s, which leaves no strip
   expect hurried.furnaces.all(furnace => furnace.stripes() >= 8)
   expect calm.furnaces.all(furnace => furnace.stripes() == 0)
   expect hurried.left_behind(:copper) > calm.left_behind(:copper)
+}
+
+test "stripes begin well below the motor's top speed" {
+  set_time_limit(3m)
+  expect Trial(speed: 28, band: 24).average(furnace => furnace.stripes()) >= 8.0
+}
+
+test "after many passes the dirty end is still a length of the slab" {
+  set_time_limit(3m)
+  var furnace = Furnace(1)
+  for _ in 0..8 { furnace.send_ring(speed: 12, band: 16) }
+  expect furnace.share(:copper, 100, columns) > 95 and furnace.share(:copper, 115, columns) < 50
 }
 
 // Tries each speed with each band, and lists the trials that teach zone refining wrongly.

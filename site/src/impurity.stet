@@ -5,7 +5,7 @@
 // is the percentage of those in it that stay, and `drawn` the percentage of those in the melt just
 // ahead that join them.
 pub table Kind | title: Str | supply: Size | sticks: Int | drawn: Int {
-  copper       | "Copper"   | 2000         | 3           | 0
-  gallium      | "Gallium"  | 1600         | 18          | 0
+  copper       | "Copper"   | 2000         | 10          | 0
+  gallium      | "Gallium"  | 1600         | 26          | 0
   boron        | "Boron"    | 300          | 100         | 70
 }

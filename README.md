@@ -5,6 +5,7 @@ A zone refining bench, drawn in the browser by WebGPU. A cloudy slab holds 3,900
 - **Press on the slab** to close a ring round it, and **drag** it either way. Let go, and the motor takes over. There can be five rings at once.
 - **Don't hurry.** Above 18 mm/s a ring's lamp starts to turn red, and the crystal traps impurities in stripes.
 - **Choose a purity,** and the longest piece that meets it is marked. **Saw it off** lets the rings finish, and then cuts the piece that's marked by then.
+- **While the lamp is green,** a first pass carries most of the left half's copper out of it, and going slower or widening the band never makes it clean worse, beyond chance. A narrow band gets cleaner in the end.
 - Change the motor's speed and the band's width, stop or hurry time, or press an impurity's name to see it alone.
 - The **autopilot** sweeps each slab ten times and saws it, until you take hold of a ring. **How it works** lists the keys, and sets a challenge.
 
@@ -12,6 +13,7 @@ A zone refining bench, drawn in the browser by WebGPU. A cloudy slab holds 3,900
 stet run                         # serves it at http://127.0.0.1:8080
 stet prove --thorough
 stet test --thorough --scripts   # the page's tests need Chromium
+slow/every_setting.sh            # compares first passes at every green setting
 ```
 
 ## Where the brief was silent
@@ -19,6 +21,7 @@ stet test --thorough --scripts   # the page's tests need Chromium
 - A piece's purity is that of the whole piece, so it may take in a dirty stripe if the crystal around it makes up for that. Cuts fall between the slab's 120 columns, which are 2 mm wide.
 - The mark is kept up to date during a pass, and counts the specks in the melt too.
 - A pass is one slab's worth of refreezing, however the rings shared it.
+- A speck that the crystal turns away is stirred in anywhere across its pool, unless the ring is hurried. A pool starts to fill up once an impurity is six times as thick there as in a raw slab, and takes no more at nine. So a 16 mm band fills up during its first pass, and going slower then helps little with the copper.
 - The impurities take the sides that they do in germanium, but the amounts and speeds are chosen to be seen. Don't take figures from it.
 - The shelf holds the last five pieces, and is emptied by a reload.
 
@@ -31,12 +34,13 @@ stet test --thorough --scripts   # the page's tests need Chromium
 
 ## What's only tested
 
-- That refining works: a calm pass herds copper and gallium to the far end, a slower one cleans better, boron gathers at the near end, and a hurried pass leaves stripes. These tests use fixed seeds.
+- That refining works: a calm pass herds copper and gallium to the far end, boron gathers at the near end, a hurried pass leaves stripes, the dirty end is a length of the slab, and the currents keep a pool evenly mixed. These tests use fixed seeds.
+- What the sliders teach. From 4 to 18 mm/s, a slower or wider first pass leaves no more copper or gallium in the left half, give or take 40 specks in an average of five slabs. The gate compares 16 settings, and slow/every_setting.sh all of them. On drawn slabs and green settings, a pass removes over half of that copper, and leaves no stripes and no streak. At the four corners of those settings, three passes mark 150 mm at 99.9%.
 - How the rings move and melt the slab, which cell a speck's place is in, the autopilot, that the piece on the shelf is the one that was marked, and that each purity's percentage matches its limit.
 - What's shown. site/src/app.tests opens the page with a GPU, looks for the slab, the melt, the specks, the rings, the mark, the chart, the saw and the shelf, and reads the labels. That GPU is in software, so the frame rate on a real one hasn't been measured.
 
 ## The code
 
-It's in site/src. slab.stet and assay.stet keep the rules, in whole numbers. heat.stet, currents.stet and freezing.stet are the physics, which can only ask the slab to move a speck. world.stet joins them to the rail, the saw and the shelf. All of that runs on the CPU, and picture/ draws it, starting from picture.stet. app.stet is the page, and lab.stet has its state.
+It's in site/src. slab.stet and assay.stet keep the rules, in whole numbers. heat.stet, currents.stet, crowding.stet and freezing.stet are the physics, which can only ask the slab to move a speck. world.stet joins them to the rail, the saw and the shelf. All of that runs on the CPU, and picture/ draws it, starting from picture.stet. app.stet is the page, and lab.stet has its state.
 
 The page uses Stet's look, icons, dialog, tooltips and shortcuts. It leaves out toasts, since the coach's line already says what happened, and extra/data_table, since the legend is three buttons and the shelf is a picture.

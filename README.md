@@ -21,7 +21,7 @@ slow/every_setting.sh            # compares first passes at every green setting
 - A piece's purity is that of the whole piece, so it may take in a dirty stripe if the crystal around it makes up for that. Cuts fall between the slab's 120 columns, which are 2 mm wide.
 - The mark is kept up to date during a pass, and counts the specks in the melt too.
 - A pass is one slab's worth of refreezing, however the rings shared it.
-- A speck that the crystal turns away is stirred in anywhere across its pool, unless the ring is hurried. A pool starts to fill up once an impurity is six times as thick there as in a raw slab, and takes no more at nine. So a 16 mm band fills up during its first pass, and going slower then helps little with the copper.
+- A speck that the crystal turns away is stirred in anywhere across its pool, unless the ring is hurried. A pool starts to fill up once an impurity is six times as thick there as in a raw slab, and takes no more at nine. So a 16 mm band fills up during its first pass, and going slower than 12 mm/s then helps little with the copper.
 - The impurities take the sides that they do in germanium, but the amounts and speeds are chosen to be seen. Don't take figures from it.
 - The shelf holds the last five pieces, and is emptied by a reload.
 

@@ -79,7 +79,7 @@ view PaceChoice() {
 
 view Actions() {
   live takes_rings = lab.world.takes_rings()
-  live can_send = @takes_rings and lab.world.rail.can_send()
+  live can_send = lab.world.can_send()
   live can_saw = lab.world.can_saw()
 
   <div class="row">

@@ -28,6 +28,7 @@ pub type World {
   claim is_best(@mark, @furnace.slab.specks, @purity)
   // The saw never cuts into a melt.
   claim if @phase is :sawing | :shelving { @furnace.slab.is_solid() and @mark is not none }
+  claim 0 <= @steps_in_phase <= @phase.steps
 
 // A ring is already on the slab, so that there's something to watch at once.
 pub fn World.new(seed: Int) -> World {
@@ -46,6 +47,8 @@ pub fn World.takes_rings(self) -> Bool { @phase is :refining | :cooling }
 
 pub fn World.is_cutting(self) -> Bool { @phase is :sawing | :shelving }
 
+pub fn World.can_send(self) -> Bool { @takes_rings() and @rail.can_send() }
+
 pub fn World.can_saw(self) -> Bool { @phase == :refining and @mark is not none }
 
 // How many specks of one kind are in the marked piece.
@@ -60,13 +63,13 @@ pub fn World.count_marked(self, kind: Kind) -> Size {
 pub fn World.grab(edit self, x: F32) {
   if not @takes_rings() { return }
   @rail.grab(x)
-  @phase = :refining
+  @begin(:refining)
 }
 
 pub fn World.send_ring(edit self) {
-  if not @takes_rings() { return }
+  if not @can_send() { return }
   @rail.send()
-  @phase = :refining
+  @begin(:refining)
 }
 
 pub fn World.pull(edit self, x: F32) { @rail.pull(x) }

@@ -60,6 +60,22 @@ test "a new ring calls off a saw that's waiting" (is_by_hand: Bool) {
   expect world.phase == :refining and world.rail.rings.size == 2
 }
 
+test "a ring that there's no room for doesn't call off the saw" {
+  var world = with_a_mark()
+  world.send_ring()
+  world.saw()
+  world.send_ring()
+  expect world.rail.rings.size == 2 and world.phase == :cooling
+}
+
+test "a saw that's called off leaves none of its progress behind" (is_by_hand: Bool) {
+  var world = with_a_mark()
+  world.saw()
+  world.run_for(1)
+  if is_by_hand { world.grab(80) } else { world.send_ring() }
+  expect 0 <= world.progress() <= 1
+}
+
 test "nothing can disturb a cut" {
   var world = with_a_mark()
   world.saw()

@@ -1,11 +1,17 @@
 // The page.
 import widgets/tooltips { Tooltips }
+import ./autopilot
 import ./coach
 import ./controls { Controls }
 import ./help { Help }
 import ./lab
 import ./legend { Legend }
 import ./stage { Stage }
+import ./world { World }
+
+// The page has one world, and a slab is only thrown away by the person or by the autopilot.
+claim never uses World.new except [lab.first_world]
+claim never uses World.discard_slab except [lab.discard_slab, autopilot.act]
 
 view Page() {
   live advice = if lab.pace == :paused { "Time is stopped." } else { coach.advice(lab.world) }

@@ -7,6 +7,10 @@ const rings_per_slab = 10
 const ring_gap: F32 = 36
 
 pub fn act(edit world: World) {
+  // It never throws away a slab that's being swept, or that has a piece worth keeping.
+  claim identical(world.furnace, old world.furnace)
+    or (old world.mark is none and old world.is_still() and world.phase == :loading)
+
   if world.phase != :refining { return }
   if world.rail.started < rings_per_slab {
     if world.rail.head_start() >= ring_gap { world.send_ring() }

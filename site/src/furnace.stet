@@ -17,6 +17,9 @@ pub type Furnace {
   dice: Dice,
   steps: u32 = 0,
 } where freezes.size == cell_count
+  // A cell counts as molten just if it's hot enough, which is what the picture shows.
+  claim every cell in 0..cell_count { @slab.molten[cell] == @heat.melts(cell) }
+  claim every method { moved_only_through_melt(old @slab, @slab.specks) }
 
 pub fn Furnace.new(seed: Int) -> Furnace {
   Furnace {
@@ -31,17 +34,10 @@ pub fn Furnace.new(seed: Int) -> Furnace {
 pub fn Furnace.passes(self) -> Int { @freezes.sum(count => Int(count)) / cell_count }
 
 pub fn Furnace.step(edit self, rings: [Ring], band: F32) {
-  claim moved_only_through_melt(old @slab, @slab.specks)
-  claim every cell in 0..cell_count { @slab.molten[cell] == @heat.melts(cell) }
-
   @steps = @steps +% 1
   @heat.step(rings, band)
   currents.stir(edit @slab, @heat, F32(@steps) * step_seconds, edit @dice)
   freezing.segregate(edit @slab, @heat, freezing.is_surging(@steps), edit @dice)
-  @melt_and_freeze()
-}
-
-fn Furnace.melt_and_freeze(edit self) {
   for cell in 0..cell_count {
     if @slab.molten[cell] and not @heat.melts(cell) { @freezes[cell] += 1 }
     @slab.set_molten(cell, @heat.melts(cell))

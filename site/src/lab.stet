@@ -12,7 +12,10 @@ pub table Pace | title: Str | rate: Int {
   fast         | "4×"       | 4
 }
 
-pub var world = World(Random.below(1_000_000))
+// This is for when the page opens, and for nothing else.
+fn first_world() -> World { World(Random.below(1_000_000)) }
+
+pub var world = first_world()
 pub var pace = Pace.normal
 pub var is_automatic = true
 
@@ -26,6 +29,8 @@ pub live settings = Settings { speed: F32(@motor_speed), band: F32(@band_width) 
 
 // Moves the world on by one step's worth of real time.
 pub fn tick() {
+  claim never uses World.discard_slab except [autopilot.act]
+
   // Nobody wants to sit through a slow ring once they've asked for the saw.
   is_waiting = @world.phase == :cooling and not @world.rail.rings.is_empty()
   steps = if is_waiting and @pace == :normal { Pace.fast.rate } else { @pace.rate }

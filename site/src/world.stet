@@ -2,6 +2,7 @@
 import ./assay { Piece, Purity, is_best, longest_pure_piece }
 import ./furnace { Furnace }
 import ./impurity { Kind }
+import ./pools { moved_only_through_melt }
 import ./rail { Rail, Settings }
 import ./shelf { Kept, Shelf }
 
@@ -29,6 +30,8 @@ pub type World {
   // The saw never cuts into a melt.
   claim if @phase is :sawing | :shelving { @furnace.slab.is_solid() and @mark is not none }
   claim 0 <= @steps_in_phase <= @phase.steps
+  // Nothing that a person does moves a speck or melts a cell, short of asking for a new slab.
+  claim every pub method except [step, discard_slab] { identical(@furnace, old @furnace) }
 
 // A ring is already on the slab, so that there's something to watch at once.
 pub fn World.new(seed: Int) -> World {
@@ -50,6 +53,19 @@ pub fn World.is_cutting(self) -> Bool { @phase is :sawing | :shelving }
 pub fn World.can_send(self) -> Bool { @takes_rings() and @rail.can_send() }
 
 pub fn World.can_saw(self) -> Bool { @phase == :refining and @mark is not none }
+
+// The piece reaches the shelf in the next step.
+pub spec fn World.is_done_with_slab(self) -> Bool {
+  @phase == :shelving and @steps_in_phase + 1 >= Phase.shelving.steps
+}
+
+// A change of slab is always seen, since the new one is lowered into the chucks.
+spec fn World.has_begun_loading(self) -> Bool {
+  @phase == :loading
+    and @steps_in_phase == 0
+    and @furnace.slab.is_solid()
+    and @rail.rings.is_empty()
+}
 
 // How many specks of one kind are in the marked piece.
 pub fn World.count_marked(self, kind: Kind) -> Size {
@@ -91,12 +107,21 @@ pub fn World.saw(edit self) {
 }
 
 pub fn World.discard_slab(edit self) {
+  claim if old @takes_rings() { @has_begun_loading() } else { identical(self, old self) }
+
   if @takes_rings() { @load_slab() }
 }
 
 // ## Time passing
 
+// A slab stays until its piece has been shelved.
 pub fn World.step(edit self, settings: Settings) {
+  claim if old @is_done_with_slab() {
+    @has_begun_loading()
+  } else {
+    moved_only_through_melt(old @furnace.slab, @furnace.slab.specks)
+  }
+
   @steps_in_phase = min(@steps_in_phase + 1, @phase.steps)
   if @takes_rings() { @refine(settings) }
   if @steps_in_phase < @phase.steps { return }

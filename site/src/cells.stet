@@ -23,6 +23,13 @@ pub fn Place.column(self) -> Column { @x / steps_per_cell }
 pub fn Place.row(self) -> Row { @y / steps_per_cell }
 pub fn Place.cell(self) -> Cell { cell_at(@column(), @row()) }
 
+// The code and its claims both go by these three, so a slip in one would get past the other claims.
+pub proof fn lies_in_its_cell(place: Place) {
+  claim 0 <= place.x - place.column() * steps_per_cell < steps_per_cell
+  claim 0 <= place.y - place.row() * steps_per_cell < steps_per_cell
+  claim place.cell() % columns == place.column() and place.cell() / columns == place.row()
+}
+
 // A hop is at most one cell long and is never diagonal, so it can't clear a cell or cut a corner.
 pub type Stride = Int where -steps_per_cell <= it <= steps_per_cell
 pub type Hop = along(Stride) | down(Stride)

@@ -1,6 +1,6 @@
 // What it means for impurities to move only through molten cells. These definitions are only for
 // proofs, and never run.
-import ./cells { Place, cell_count, columns }
+import ./cells { Column, Place, cell_count, columns }
 import ./slab { Slab, Speck }
 
 // A set of cells is sealed if no two molten neighbors are on opposite sides of its border.
@@ -31,4 +31,29 @@ pub spec fn moved_only_through_melt(before: Slab, after: [Speck]) -> Bool {
       and (before.molten[speck.place.cell()] or after[id].place == speck.place)
       and are_in_one_pool(speck.place, after[id].place, before.molten)
   }
+}
+
+// ## What that rules out
+// These say it in other words, so they'd fail if the definitions above let too much through.
+
+pub proof fn no_speck_enters_the_crystal(before: Slab, after: [Speck], id: Size) {
+  require moved_only_through_melt(before, after), id < after.size
+  claim after[id] == before.specks[id] or before.molten[after[id].place.cell()]
+
+  spec landing = after[id].place.cell()
+  spec alone = range_list(0, cell_count).map(cell => cell == landing)
+  prove before.molten[landing] or is_sealed(alone, before.molten)
+}
+
+// So two bands never trade specks, however thin the crystal between them is.
+pub proof fn no_speck_passes_a_solid_column(before: Slab, after: [Speck], id: Size, wall: Column) {
+  require moved_only_through_melt(before, after), id < after.size
+  require every cell in 0..cell_count {
+    if cell % columns == wall { not before.molten[cell] }
+  }
+
+  claim (after[id].place.column() < wall) == (before.specks[id].place.column() < wall)
+
+  spec left = range_list(0, cell_count).map(cell => cell % columns < wall)
+  prove is_sealed(left, before.molten)
 }

@@ -7,6 +7,14 @@ test "a new slab is solid, and each half has about half of every impurity" {
   }
 }
 
+// The picture's dots keep their kinds from one slab to the next, so it relies on this order.
+test "every slab lists 2,000 specks of copper, then 1,600 of gallium and 300 of boron" (seed: Int) {
+  expect Slab(seed).specks.map(speck => speck.kind)
+    == List.filled(2000, Kind.copper)
+      + List.filled(1600, Kind.gallium)
+      + List.filled(300, Kind.boron)
+}
+
 test "a speck moves only from melt to melt" (starts_molten: Bool, lands_molten: Bool) {
   var slab = Slab(1)
   id = slab.specks.find_where(speck => speck.place.column() == 50) else panic("an empty column")

@@ -29,16 +29,19 @@ pub spec fn is_pure(specks: [Speck], from: Int, to: Int, purity: Purity) -> Bool
   specks.count(speck => from <= speck.place.column() < to) <= purity.limit * (to - from)
 }
 
-spec fn length_of(mark: Piece?) -> Int {
-  if mark is some(piece) { piece.to - piece.from } else { 0 }
+// A piece beats the mark if it's longer, or if it's as long and farther left.
+spec fn beats(from: Int, to: Int, mark: Piece?) -> Bool {
+  piece = mark else return from < to
+  to - from > piece.to - piece.from or (to - from == piece.to - piece.from and from < piece.from)
 }
 
-// The mark is pure enough, and no longer piece is. There's no mark only if no piece at all is.
+// The mark is pure enough, and no piece that beats it is. There's no mark only if no piece at all
+// is.
 pub spec fn is_best(mark: Piece?, specks: [Speck], purity: Purity) -> Bool {
   (if mark is some(piece) { is_pure(specks, piece.from, piece.to, purity) } else { true })
     and every from in 0..=columns {
       every to in 0..=columns {
-        to - from <= length_of(mark) or not is_pure(specks, from, to, purity)
+        not beats(from, to, mark) or not is_pure(specks, from, to, purity)
       }
     }
 }
@@ -74,13 +77,17 @@ fn longest_within(before: [Int], limit: Size) -> Piece? {
 
   claim every from in 0..=columns {
     every to in from..=columns {
-      to - from <= length_of(result) or before[to] - before[from] > limit * (to - from)
+      not beats(from, to, result) or before[to] - before[from] > limit * (to - from)
     }
   }
 
   var best: Piece? = none
   for from in 0..columns {
+    invariant if best is some(piece) { piece.from < from }
+
     for to in from + 1..=columns {
+      invariant if best is some(piece) { piece.from <= from }
+
       is_longer = to - from > (best?.length() else 0)
       if is_longer and before[to] - before[from] <= limit * (to - from) {
         best = Piece { from, to }

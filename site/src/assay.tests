@@ -41,3 +41,26 @@ test "a tie goes to the piece on the left" {
   specks = specks_by(column => if column is 7 | 119 { 0 } else { 30 })
   expect longest_pure_piece(specks, :fine) == Piece { from: 7, to: 8 }
 }
+
+test "a tie goes to the left even if the two overlap, and the right one is cleaner" {
+  specks = specks_by(column => match column {
+    49 => 30
+    50..=58 => 0
+    59 => 4
+    else => 200
+  })
+
+  expect longest_pure_piece(specks, :fine) == Piece { from: 49, to: 59 }
+}
+
+test "the longer of two clean stretches is marked, or the left one if they're as long" {
+  (left, right) = (each(1, 2, 30, 59), each(1, 2, 30, 59))
+  specks = specks_by(column => if left <= column < 120 - right { 200 } else { 0 })
+  expected = if right > left {
+    Piece { from: 120 - right, to: 120 }
+  } else {
+    Piece { from: 0, to: left }
+  }
+
+  expect longest_pure_piece(specks, :superb) == expected
+}

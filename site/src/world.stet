@@ -29,9 +29,16 @@ pub type World {
   claim is_best(@mark, @furnace.slab.specks, @purity)
   // The saw never cuts into a melt.
   claim if @phase is :sawing | :shelving { @furnace.slab.is_solid() and @mark is not none }
+  claim if @phase is :sawing | :shelving { @rail.rings.is_empty() }
   claim 0 <= @steps_in_phase <= @phase.steps
   // Nothing that a person does moves a speck or melts a cell, short of asking for a new slab.
   claim every pub method except [step, discard_slab] { identical(@furnace, old @furnace) }
+  claim every pub method except [choose] { @purity == old @purity }
+  claim every pub method except [step] { identical(@shelf, old @shelf) }
+  // Once the saw has started, nothing that a person does stops it or changes what it's cutting.
+  claim every pub method except [step] {
+    if old @is_cutting() { identical(self, World { ..old self, rail: @rail }) }
+  }
 
 // A ring is already on the slab, so that there's something to watch at once.
 pub fn World.new(seed: Int) -> World {
@@ -69,6 +76,15 @@ spec fn World.has_begun_loading(self) -> Bool {
 
 // How many specks of one kind are in the marked piece.
 pub fn World.count_marked(self, kind: Kind) -> Size {
+  claim result
+    == if @mark is some(piece) {
+      @furnace.slab.specks.count(
+        speck => speck.kind == kind and piece.from <= speck.place.column() < piece.to
+      )
+    } else {
+      0
+    }
+
   piece = @mark else return 0
   @furnace.slab.specks.count(speck => speck.kind == kind and piece.holds(speck))
 }
@@ -94,6 +110,8 @@ pub fn World.let_go(edit self) { @rail.let_go() }
 
 // The mark can't move once the saw is on it.
 pub fn World.choose(edit self, purity: Purity) {
+  claim @is_cutting() or @purity == purity
+
   if @is_cutting() { return }
   @purity = purity
   @mark = longest_pure_piece(@furnace.slab.specks, purity)
@@ -120,6 +138,19 @@ pub fn World.step(edit self, settings: Settings) {
     @has_begun_loading()
   } else {
     moved_only_through_melt(old @furnace.slab, @furnace.slab.specks)
+  }
+
+  // The saw stays on one piece, and that piece reaches the shelf. No other ever does.
+  claim if old @is_cutting() and not old @is_done_with_slab() {
+    @is_cutting() and @mark == old @mark and identical(@furnace, old @furnace)
+  }
+
+  claim if old @is_done_with_slab() {
+    @shelf.has_one_more_than(old @shelf)
+      and @shelf.recent[0].is_cut_from(old @furnace.slab, old @mark, old @purity)
+      and @shelf.recent[0].passes == old @furnace.passes()
+  } else {
+    identical(@shelf, old @shelf)
   }
 
   @steps_in_phase = min(@steps_in_phase + 1, @phase.steps)
@@ -151,7 +182,9 @@ pub fn World.is_still(self) -> Bool {
 }
 
 fn World.begin(edit self, phase: Phase) {
-  proved require if phase is :sawing | :shelving { @furnace.slab.is_solid() and @mark is not none }
+  proved require if phase is :sawing | :shelving {
+    @furnace.slab.is_solid() and @mark is not none and @rail.rings.is_empty()
+  }
 
   (@phase, @steps_in_phase) = (phase, 0)
 }

@@ -53,6 +53,38 @@ test "the saw waits for the ring, shelves the marked piece, and makes way for an
   expect world.furnace.slab.specks != World(1).furnace.slab.specks
 }
 
+test "each of several slabs is cut at the purity that was chosen last, and shelved with its count" {
+  set_time_limit(2m)
+  var world = World(7), labels = List<(Piece?, Purity, Int, Int)>()
+  for (passes, purity) in [(4, Purity.superb), (2, Purity.fair), (3, Purity.fine)] {
+    world.choose(:fair)
+    while world.rail.started < passes or not world.can_saw() {
+      if world.rail.started < passes and world.rail.head_start() > 36 { world.send_ring() }
+      world.step(calm)
+    }
+
+    world.saw()
+    world.choose(purity)
+    world.run_until(:sawing)
+    specks = Kind.all.sum(kind => world.count_marked(kind))
+    expect specks > 0
+    labels.insert(0, (world.mark, purity, specks, passes))
+    world.run_until(:refining)
+    expect world.shelf.recent.map(
+      kept => (some(kept.piece), kept.purity, Int(kept.specks), kept.passes)
+    ) == labels
+  }
+}
+
+test "the saw gives up if nothing is marked by the time that the rings have finished" {
+  var world = with_a_mark()
+  world.saw()
+  world.choose(:superb)
+  world.run_for(15, settings: Settings { ..calm, speed: 20 })
+  expect world.mark is none and world.phase == :refining
+  expect world.furnace.passes() == 1 and world.shelf.recent.is_empty()
+}
+
 test "a new ring calls off a saw that's waiting" (is_by_hand: Bool) {
   var world = with_a_mark()
   world.saw()

@@ -6,8 +6,11 @@ import ./controls { Controls }
 import ./help { Help }
 import ./lab
 import ./legend { Legend }
+import ./seeds { RandomSeeds, Seeds }
 import ./stage { Stage }
 import ./world { World }
+
+with Seeds = RandomSeeds {}
 
 // The page has one world, and a slab is only thrown away by the person or by the autopilot.
 claim never uses World.new except [lab.first_world]

@@ -1,4 +1,6 @@
 import test_tabs { becomes_true, css, open_tab, wait }
+import ./assay { Purity }
+import ./twin { TwinSeeds, expect_same_piece, starting_settings, twin_seed }
 import ./viewer {
   Viewer, is_clear, is_dark, is_green, is_orange, is_pink, is_red, is_white, is_yellow,
 }
@@ -77,7 +79,8 @@ test "the mark's lines are as far apart as its label says, and the chart is low 
   expect viewer.down(120.8, 42.0, 42.8).any(color => color.g > 120)
 }
 
-test "the saw cuts at the mark, the piece lands on the shelf, and a raw slab follows" {
+test "the saw cuts at the mark, the piece lands on the shelf, and a raw slab follows"
+    with Seeds = TwinSeeds {} {
   set_time_limit(5m)
   viewer = Viewer()
   viewer.tab.click("Autopilot")
@@ -91,10 +94,18 @@ test "the saw cuts at the mark, the piece lands on the shelf, and a raw slab fol
   expect viewer.text(".passes") == "2 passes"
   expect viewer.text(".entry b") == "Copper 2,000 | Gallium 1,600 | Boron 300"
 
-  // This purity allows five specks to a millimeter, and the longest piece uses nearly all of those.
-  // It stops at the dirty end, where one more column would add about a hundred.
+  var twin = World(twin_seed)
+  twin.choose(:fair)
+  for _ in 0..4 * 60 { twin.step(starting_settings) }
+  twin.send_ring()
+  for _ in 0..6 * 60 { twin.step(starting_settings) }
+  twin.saw()
+  while twin.phase == :cooling { twin.step(starting_settings) }
+  expect_same_piece(viewer, twin)
+
+  // This purity allows five specks to a millimeter.
   marked = viewer.tab.texts(css(".entry small")).sum(text => text.cut(' ').0.to_int() else 0)
-  expect 0 <= 5 * viewer.marked_millimeters() - marked < 100
+  expect marked <= 5 * viewer.marked_millimeters()
 
   // The blade is halfway down, and sparks are white hot at its tip.
   length = viewer.marked_millimeters()
@@ -116,6 +127,31 @@ test "the saw cuts at the mark, the piece lands on the shelf, and a raw slab fol
   expect is_clear(viewer.color(10.0, 57.0)) and is_dark(viewer.color(35.0, 57.0))
   expect viewer.text(".mark") == "Nothing is pure enough yet"
   expect not is_dark(viewer.color(110.0, 12.0))
+}
+
+test "in the middle of a pass, the mark and the legend give just the piece for each purity"
+    with Seeds = TwinSeeds {} {
+  set_time_limit(5m)
+  viewer = Viewer()
+  expect viewer.text(".entry small") == "0 in the piece | 0 in the piece | 0 in the piece"
+  viewer.tab.click("4×")
+  wait(8s)
+  viewer.tab.click("Pause")
+
+  var twin = World(twin_seed)
+  for _ in 0..4 * 8 * 60 {
+    autopilot.act(edit twin)
+    twin.step(starting_settings)
+  }
+
+  expect not twin.furnace.slab.is_solid()
+  expect viewer.text(".entry b") == "Copper 2,000 | Gallium 1,600 | Boron 300"
+  for purity in Purity.all {
+    viewer.tab.click(purity.title)
+    twin.choose(purity)
+    expect viewer.text(".limit") == purity.title
+    expect_same_piece(viewer, twin)
+  }
 }
 
 test "the sliders set a band's speed and width, and time can be stopped or hurried" {

@@ -3,6 +3,7 @@ import ./assay { Purity }
 import ./autopilot
 import ./impurity { Kind }
 import ./rail { Settings }
+import ./seeds { Seeds }
 import ./world { World }
 
 // `rate` is how many seconds pass in the world for each real one.
@@ -13,7 +14,7 @@ pub table Pace | title: Str | rate: Int {
 }
 
 // This is for when the page opens, and for nothing else.
-fn first_world() -> World { World(Random.below(1_000_000)) }
+fn first_world() -> World { World(Seeds.first()) }
 
 pub var world = first_world()
 pub var pace = Pace.normal

@@ -1,0 +1,37 @@
+// A second world that's given the same slab and the same moves as the page's, and so can say
+// exactly what the page should show.
+import ./impurity { Kind }
+import ./rail { Settings }
+import ./seeds { Seeds }
+import ./viewer { Viewer }
+import ./world { World }
+
+pub const twin_seed = 7
+
+pub data TwinSeeds {}
+
+pub TwinSeeds is Seeds {
+  fn first(self) -> Int { twin_seed }
+}
+
+// Where the sliders start: 12 mm/s and 24 mm.
+pub const starting_settings = Settings { speed: 6, band: 12 }
+
+// This goes by the specks' places, and not by the functions that the page calls.
+fn count_between(twin: World, kind: Kind, from: Int, to: Int) -> Int {
+  twin.furnace.slab.specks.count(
+    speck => speck.kind == kind and from * 256 <= speck.place.x < to * 256
+  )
+}
+
+// The mark's label has the length and the place of the twin's piece, and the legend has its counts.
+pub fn expect_same_piece(viewer: Viewer, twin: World) {
+  piece = twin.mark else panic("the twin has nothing marked")
+  expect viewer.marked_millimeters() == 2 * (piece.to - piece.from)
+  expect viewer.place_of(".mark").is_near(F64(piece.from + piece.to) / 2.0, 0.25)
+
+  counts =
+    [Kind.copper, :gallium, :boron].map(kind => count_between(twin, kind, piece.from, piece.to))
+  expect viewer.text(".entry small")
+    == counts.map(count => "{count.with_commas()} in the piece").join(" | ")
+}

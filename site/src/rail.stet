@@ -30,6 +30,8 @@ pub type Rail {
   pub readonly hand: F32 = 0,
   pub readonly started: Int = 0,
 }
+  claim @rings.size <= most_rings
+  claim @rings.count(ring => ring.is_held) <= 1
 
 pub fn Rail.new() -> Rail { Rail {} }
 
@@ -44,6 +46,8 @@ pub fn Rail.send(edit self) {
 }
 
 fn Rail.add_ring(edit self, x: F32) {
+  proved require @rings.size < most_rings
+
   @rings.insert(@rings.count(ring => ring.x < x), Ring { x })
   @started += 1
 }
@@ -51,6 +55,8 @@ fn Rail.add_ring(edit self, x: F32) {
 // Takes hold of the ring at x. If there's none it closes a new one round the slab, or takes the
 // nearest if they're all in use.
 pub fn Rail.grab(edit self, x: F32) {
+  claim @rings.count(ring => ring.is_held) == 1
+
   @let_go()
   @pull(x)
   hand = @hand
@@ -70,6 +76,8 @@ pub fn Rail.pull(edit self, x: F32) { @hand = clamp(x, -overrun, finish) }
 
 // The motor takes over a ring that's let go.
 pub fn Rail.let_go(edit self) {
+  claim every ring in @rings { not ring.is_held }
+
   for edit ring in @rings { ring.is_held = false }
 }
 

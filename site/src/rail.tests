@@ -44,22 +44,78 @@ test "a held ring shoves the one behind it" {
   expect places(rail) == [15, 25]
 }
 
-type Move = send | grab(u8) | pull(u8) | let_go
+test "a second press in the same step takes the ring that the first one closed" {
+  var rail = Rail()
+  rail.grab(60)
+  rail.let_go()
+  rail.grab(69)
+  expect places(rail) == [60] and rail.started == 1 and rail.rings[0].is_held
+}
 
-test "whatever the hand does, the rings stay few, in order and apart" (moves: List<Move>) {
+test "five rings that are closed in one step are spread out from the held one, and a sixth is refused" {
+  var rail = Rail()
+  for x in [F32(50), 59.5, 31, 69, 40.5] { rail.grab(x) }
+  rail.send()
+  rail.grab(100)
+  rail.pull(69)
+  expect rail.rings.map(ring => ring.x) == [31, 40.5, 50, 59.5, 69]
+  rail.step(6)
+  expect places(rail) == [29, 39, 49, 59, 69] and rail.started == 5
+}
+
+// Only `steps` and `second` let time pass. So any number of the others can fall in one step, as
+// they do while time is stopped. `grab_beside` presses close to where the hand was, to crowd the
+// rings.
+type Move = send | grab(u8) | grab_beside(i8) | pull(u8) | let_go | steps(Few) | second
+type Few = Int where 1 <= it <= 10
+type MotorSpeed = Int where 2 <= it <= 20
+
+fn step_and_check(edit rail: Rail, speed: MotorSpeed, steps: Int) {
+  for _ in 0..steps {
+    before = rail.rings
+    rail.step(F32(speed))
+    expect rail.rings.size <= before.size
+    expect rail.rings.count(ring => ring.is_held) == before.count(ring => ring.is_held)
+    for index in 1..rail.rings.size {
+      expect rail.rings[index].x - rail.rings[index - 1].x > spacing - 0.01
+    }
+
+    // A ring that leapt would leave its band to freeze. Four that are too close can shove it a cell
+    // each.
+    for index, ring in before {
+      if index < rail.rings.size {
+        expect (rail.rings[index].x - ring.x).abs() < 5
+      } else {
+        expect ring.x > finish - 5
+      }
+    }
+  }
+}
+
+test "whatever the hand does, the rings stay few, in order and apart" (
+  moves: List<Move>,
+  speed: MotorSpeed,
+) {
   var rail = Rail()
   for move in moves {
     match move {
       :send => rail.send()
       :grab(x) => rail.grab(F32(x) - 60)
+      :grab_beside(tenths) => rail.grab(rail.hand + F32(tenths) / 10)
       :pull(x) => rail.pull(F32(x) - 60)
       :let_go => rail.let_go()
+      :steps(count) => step_and_check(edit rail, speed, count)
+      :second => step_and_check(edit rail, speed, 60)
     }
 
-    run_for(edit rail, 1)
     expect rail.rings.size <= most_rings and rail.rings.count(ring => ring.is_held) <= 1
     for index in 1..rail.rings.size {
-      expect rail.rings[index].x - rail.rings[index - 1].x > spacing - 0.01
+      expect rail.rings[index].x - rail.rings[index - 1].x >= reach
     }
   }
+
+  // The saw waits for this.
+  rail.let_go()
+  step_and_check(edit rail, speed, 200 * 60 / speed)
+  expect rail.rings.is_empty()
 }

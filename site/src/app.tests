@@ -154,6 +154,31 @@ test "in the middle of a pass, the mark and the legend give just the piece for e
   }
 }
 
+// Lets a slab have this many rings, saws it by the key, and gives the length that was cut.
+fn sweep_and_saw(viewer: Viewer, rings: Int) -> Int {
+  expect becomes_true(30s, () => viewer.tab.is_enabled("Send a ring"))
+  for _ in 0..rings {
+    viewer.tab.press("r")
+    wait(2s)
+  }
+
+  viewer.tab.press("s")
+  expect becomes_true(30s, () => viewer.tab.is_disabled("New slab"))
+  viewer.marked_millimeters()
+}
+
+test "the shelf lists the newest piece first, and calls only each purity's longest the best" {
+  set_time_limit(5m)
+  viewer = Viewer()
+  for label in ["Autopilot", "99.9%", "4×", "New slab"] { viewer.tab.click(label) }
+  (longer, shorter) = (sweep_and_saw(viewer, rings: 2), sweep_and_saw(viewer, rings: 1))
+  expect longer > shorter
+  wait(2s)
+  expect viewer.text(".kept b") == "{shorter} mm | {longer} mm"
+  expect viewer.text(".kept div") == "99.9% in 1 pass | 99.9% in 2 passes"
+  expect viewer.text(".kept b:has(+ em)") == "{longer} mm"
+}
+
 test "the sliders set a band's speed and width, and time can be stopped or hurried" {
   set_time_limit(5m)
   viewer = Viewer()

@@ -63,6 +63,22 @@ test "a slower pass cleans better" {
   expect swept(1, 3).share(:copper, 0, 60) < swept(1, 8).share(:copper, 0, 60) - 4
 }
 
+// Lowers a ring on one place for two seconds, and waits for its band to freeze.
+fn Furnace.melt_once(edit self, x: F32) {
+  for _ in 0..120 { @step([Ring { x, power: 1 }], 12) }
+  while not @heat.is_cold() { @step([], 12) }
+}
+
+test "a pass is one slab's worth of refreezing, even if it's all in one place" {
+  var furnace = Furnace(1)
+
+  // Each of these bands is close to a tenth of the slab.
+  for _ in 0..9 { furnace.melt_once(60) }
+  expect furnace.passes() == 0
+  for _ in 0..2 { furnace.melt_once(60) }
+  expect furnace.passes() == 1
+}
+
 test "a ring that stands still stirs its band, and moves nothing outside it" {
   var furnace = Furnace(2)
   for _ in 0..300 { furnace.step([Ring { x: 60, power: 1 }], 12) }

@@ -35,6 +35,10 @@ pub type World {
   claim every pub method except [step, discard_slab] { identical(@furnace, old @furnace) }
   claim every pub method except [choose] { @purity == old @purity }
   claim every pub method except [step] { identical(@shelf, old @shelf) }
+  // The saw only comes if it's asked for.
+  claim every pub method except [saw] {
+    if old @phase is :loading | :refining { @phase is :loading | :refining }
+  }
   // Once the saw has started, nothing that a person does stops it or changes what it's cutting.
   claim every pub method except [step] {
     if old @is_cutting() { identical(self, World { ..old self, rail: @rail }) }
@@ -68,10 +72,7 @@ pub spec fn World.is_done_with_slab(self) -> Bool {
 
 // A change of slab is always seen, since the new one is lowered into the chucks.
 spec fn World.has_begun_loading(self) -> Bool {
-  @phase == :loading
-    and @steps_in_phase == 0
-    and @furnace.slab.is_solid()
-    and @rail.rings.is_empty()
+  @phase == :loading and @steps_in_phase == 0 and @furnace.slab.is_solid() and @rail == Rail()
 }
 
 // How many specks of one kind are in the marked piece.

@@ -86,8 +86,6 @@ fn longest_within(before: [Int], limit: Size) -> Piece? {
     invariant if best is some(piece) { piece.from < from }
 
     for to in from + 1..=columns {
-      invariant if best is some(piece) { piece.from <= from }
-
       is_longer = to - from > (best?.length() else 0)
       if is_longer and before[to] - before[from] <= limit * (to - from) {
         best = Piece { from, to }

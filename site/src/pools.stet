@@ -39,10 +39,6 @@ pub spec fn moved_only_through_melt(before: Slab, after: [Speck]) -> Bool {
 pub proof fn no_speck_enters_the_crystal(before: Slab, after: [Speck], id: Size) {
   require moved_only_through_melt(before, after), id < after.size
   claim after[id] == before.specks[id] or before.molten[after[id].place.cell()]
-
-  spec landing = after[id].place.cell()
-  spec alone = range_list(0, cell_count).map(cell => cell == landing)
-  prove before.molten[landing] or is_sealed(alone, before.molten)
 }
 
 // So two bands never trade specks, however thin the crystal between them is.

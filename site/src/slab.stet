@@ -36,7 +36,11 @@ fn scatter(edit specks: List<Speck>, kind: Kind, edit rng: random.Rng) {
 
 pub fn Slab.is_molten_at(self, place: Place) -> Bool { @molten[place.cell()] }
 
-pub fn Slab.is_solid(self) -> Bool { not @molten.has(true) }
+pub fn Slab.is_solid(self) -> Bool {
+  claim result == every cell in 0..cell_count { not @molten[cell] }
+
+  not @molten.has(true)
+}
 
 // Melting or freezing a cell moves nothing.
 pub fn Slab.set_molten(edit self, cell: Cell, is_molten: Bool) {

@@ -27,12 +27,13 @@ pub type World {
 }
   // The mark is never out of date.
   claim is_best(@mark, @furnace.slab.specks, @purity)
-  // The saw never cuts into a melt.
+  // The saw never cuts into a melt, or a ring.
   claim if @phase is :sawing | :shelving { @furnace.slab.is_solid() and @mark is not none }
   claim if @phase is :sawing | :shelving { @rail.rings.is_empty() }
   claim 0 <= @steps_in_phase <= @phase.steps
   // Nothing that a person does moves a speck or melts a cell, short of asking for a new slab.
   claim every pub method except [step, discard_slab] { identical(@furnace, old @furnace) }
+  // The purity stays as it was chosen, even for the next slab, and no action touches the shelf.
   claim every pub method except [choose] { @purity == old @purity }
   claim every pub method except [step] { identical(@shelf, old @shelf) }
   // The saw only comes if it's asked for.
@@ -41,7 +42,7 @@ pub type World {
   }
   // Once the saw has started, nothing that a person does stops it or changes what it's cutting.
   claim every pub method except [step] {
-    if old @is_cutting() { identical(self, World { ..old self, rail: @rail }) }
+    if old @phase is :sawing | :shelving { identical(self, World { ..old self, rail: @rail }) }
   }
 
 // A ring is already on the slab, so that there's something to watch at once.
@@ -111,7 +112,7 @@ pub fn World.let_go(edit self) { @rail.let_go() }
 
 // The mark can't move once the saw is on it.
 pub fn World.choose(edit self, purity: Purity) {
-  claim @is_cutting() or @purity == purity
+  claim @phase is :sawing | :shelving or @purity == purity
 
   if @is_cutting() { return }
   @purity = purity
@@ -142,8 +143,8 @@ pub fn World.step(edit self, settings: Settings) {
   }
 
   // The saw stays on one piece, and that piece reaches the shelf. No other ever does.
-  claim if old @is_cutting() and not old @is_done_with_slab() {
-    @is_cutting() and @mark == old @mark and identical(@furnace, old @furnace)
+  claim if old @phase is :sawing | :shelving and not old @is_done_with_slab() {
+    @phase is :sawing | :shelving and @mark == old @mark and identical(@furnace, old @furnace)
   }
 
   claim if old @is_done_with_slab() {

@@ -19,28 +19,39 @@ slow/every_setting.sh            # compares first passes at every green setting
 ## Where the brief was silent
 
 - A piece's purity is that of the whole piece, so it may take in a dirty stripe if the crystal around it makes up for that. Cuts fall between the slab's 120 columns, which are 2 mm wide.
+- Of two pieces that are equally long and both pure enough, the one on the left is marked, even if the other is cleaner.
 - The mark is kept up to date during a pass, and counts the specks in the melt too.
 - A pass is one slab's worth of refreezing, however the rings shared it.
 - A speck that the crystal turns away is stirred in anywhere across its pool, unless the ring is hurried. A pool starts to fill up once an impurity is six times as thick there as in a raw slab, and takes no more at nine. So a 16 mm band fills up during its first pass, and going slower than 12 mm/s then helps little with the copper.
 - The impurities take the sides that they do in germanium, but the amounts and speeds are chosen to be seen. Don't take figures from it.
+- Taking a ring or sending one calls off a saw that's waiting. If there's no room to send one, nothing happens. If nothing is marked once the rings have finished, the saw gives up.
 - The shelf holds the last five pieces, and is emptied by a reload.
 
 ## What's proved
 
-- **The slab always holds the same count of each impurity:** 2,000 of copper, 1,600 of gallium and 300 of boron. (slab.stet)
-- **Impurities move only through molten cells.** In each step, a speck in a solid cell doesn't move at all, and one in the melt ends in a cell that's joined to where it began by molten cells, side to side. (furnace.stet, pools.stet)
-- **The marked piece meets the chosen purity, and no longer piece does.** Nothing is marked only if no piece meets it. This holds after every step and every action. (assay.stet, world.stet)
-- The saw runs only on a slab that's all solid, and a piece on the shelf has no more specks than its purity allows. (world.stet, shelf.stet)
+- **The slab always holds the same count of each impurity.** (slab.stet)
+- **Impurities move only through molten cells.** In each of the world's steps, a speck in a solid cell doesn't move at all, and one in the melt ends in a cell that's joined to where it began by molten cells, side to side. So none enters the crystal, or passes a column that's all solid. A cell is molten just if it's at the melting point or above. Grabbing, pulling, letting go, sending a ring, choosing a purity and asking for the saw move no speck. (world.stet, furnace.stet, pools.stet)
+- **The slab is changed for another in only two ways:** by New slab, or when its piece reaches the shelf, after the saw was asked for. The autopilot throws away only a slab that has nothing marked. (world.stet, autopilot.stet)
+- **The marked piece meets the chosen purity, and no longer piece does,** nor does one as long that's farther left. Nothing is marked only if no piece meets it. This holds after every step and every action, and only a choice changes the purity. (assay.stet, world.stet)
+- **The piece on the shelf is the one that was marked** when the saw started, with the purity that was chosen then and its true count of specks, which is no more than that purity allows. The earlier pieces move along unchanged, and only a full shelf loses its oldest. Nothing else changes the shelf. (world.stet, shelf.stet)
+- The saw runs only on a slab that's all solid and has no rings, and no action disturbs it. (world.stet)
+- The count of each impurity in the marked piece, which the legend is given, is the true one. (world.stet)
+- There are never more than five rings, and at most one is held. (rail.stet)
+
+These are proved of the world and its methods. They say what may happen, and not that anything does, so a melt that never moved or a saw that never finished would keep them. No proof says which method a button calls, or what's drawn. The compiler does check that the page makes a world only through `lab.first_world`, and that time passing discards a slab only through the autopilot. (app.stet, lab.stet)
 
 ## What's only tested
 
 - That refining works: a calm pass herds copper and gallium to the far end, boron gathers at the near end, a hurried pass leaves stripes, the dirty end is a length of the slab, and the currents keep a pool that stands still evenly mixed. These tests use fixed seeds.
 - What the sliders teach. From 4 to 18 mm/s, a slower or wider first pass leaves no more copper or gallium in the left half, give or take 40 specks in an average of five slabs. The gate compares 16 settings, and slow/every_setting.sh all of them. On drawn slabs and green settings, a pass removes over half of that copper, and leaves no stripes and no streak. At the four corners of those settings, three passes mark 150 mm at 99.9%.
-- How the rings move and melt the slab, which cell a speck's place is in, the autopilot, that the piece on the shelf is the one that was marked, and that each purity's percentage matches its limit.
+- The figures that the proofs are given: that the counts are 2,000 of copper, 1,600 of gallium and 300 of boron, that each purity's percentage matches its limit, and that the limits on the rings and the shelf are five.
+- How the rings move and melt the slab. On drawn lists of moves, with any number of them in one step, the rings stay in order, are apart after each step, never leap, and all leave once they're let go.
+- How passes are counted, when a pool fills up, the rest of the autopilot, and that the saw finishes or is called off when it should.
+- The page's figures. On one slab, the mark's length and place and the legend's three counts are exactly those of a second world that's given the same moves, both under the saw and in the middle of a pass at each purity.
 - What's shown. site/src/app.tests opens the page with a GPU, looks for the slab, the melt, the specks, the rings, the mark, the chart, the saw and the shelf, and reads the labels. That GPU is in software, so the frame rate on a real one hasn't been measured.
 
 ## The code
 
-It's in site/src. slab.stet and assay.stet keep the rules, in whole numbers. heat.stet, currents.stet, crowding.stet and freezing.stet are the physics, which can only ask the slab to move a speck. world.stet joins them to the rail, the saw and the shelf. All of that runs on the CPU, and picture/ draws it, starting from picture.stet. app.stet is the page, and lab.stet has its state.
+It's in site/src. slab.stet and assay.stet keep the rules, in whole numbers. heat.stet, currents.stet, crowding.stet and freezing.stet are the physics, which can only ask the slab to move a speck. world.stet joins them to the rail, the saw and the shelf. All of that runs on the CPU, and picture/ draws it, starting from picture.stet. app.stet is the page, and lab.stet has its state. Its first slab's seed comes through seeds.stet, so that a test can choose it.
 
 The page uses Stet's look, icons, dialog, tooltips and shortcuts. It leaves out toasts, since the coach's line already says what happened, and extra/data_table, since the legend is three buttons and the shelf is a picture.

@@ -14,3 +14,10 @@ test "the coach tells a gentle drag from a hurried one, and from one that goes b
   expect advice_after_pulling_to(100).starts_with("Too fast!")
   expect advice_after_pulling_to(58).starts_with("A band that goes backward")
 }
+
+test "a fast motor's ring isn't called hurried while a held one keeps it still" {
+  var world = World(1)
+  world.grab(30)
+  for _ in 0..3 * 60 { world.step(Settings { speed: 20, band: 12 }) }
+  expect world.rail.rings.size == 2 and advice(world).starts_with("Ease it")
+}

@@ -44,6 +44,15 @@ test "a held ring shoves the one behind it" {
   expect places(rail) == [15, 25]
 }
 
+test "a ring that's shoved is as hurried as the one that shoves it" {
+  var rail = Rail()
+  rail.grab(40)
+  rail.grab(30)
+  rail.pull(120)
+  run_for(edit rail, 2)
+  expect rail.rings.size == 2 and rail.rings.all(ring => ring.speed.is_near(26, 0.01))
+}
+
 test "a second press in the same step takes the ring that the first one closed" {
   var rail = Rail()
   rail.grab(60)

@@ -93,7 +93,11 @@ fn step_and_check(edit rail: Rail, speed: MotorSpeed, steps: Int) {
     // each.
     for index, ring in before {
       if index < rail.rings.size {
-        expect (rail.rings[index].x - ring.x).abs() < 5
+        moved = rail.rings[index].x - ring.x
+        expect moved.abs() < 5
+
+        // The lamp and the coach go by this.
+        expect rail.rings[index].speed.is_near(moved * 60, 0.01)
       } else {
         expect ring.x > finish - 5
       }
@@ -101,7 +105,7 @@ fn step_and_check(edit rail: Rail, speed: MotorSpeed, steps: Int) {
   }
 }
 
-test "whatever the hand does, the rings stay few, in order and apart" (
+test "whatever the hand does, the rings stay few, in order and apart, and give their true speeds" (
   moves: List<Move>,
   speed: MotorSpeed,
 ) {

@@ -20,8 +20,9 @@ const top_speed: F32 = 26
 // still.
 pub data Settings { speed: F32, band: F32 }
 
-// `power` rises from 0.0 to 1.0 as a new ring warms up.
-pub data Ring { x: F32, speed: F32 = 0, power: F32 = 0, is_held: Bool = false }
+// `drive` is how fast the motor or the hand is moving a ring, and `speed` is how fast it really
+// goes, since another may shove it or hold it up. `power` rises from 0.0 to 1.0 as it warms up.
+pub data Ring { x: F32, drive: F32 = 0, speed: F32 = 0, power: F32 = 0, is_held: Bool = false }
 
 // The rings are in order from left to right. `hand` is where the held one is being pulled to, and
 // `started` counts all the rings that there have been.
@@ -82,6 +83,7 @@ pub fn Rail.let_go(edit self) {
 }
 
 pub fn Rail.step(edit self, motor_speed: F32) {
+  places = @rings.map(ring => ring.x)
   for edit ring in @rings {
     wanted = if ring.is_held {
       clamp((@hand - ring.x) * 3, -top_speed, top_speed)
@@ -89,12 +91,13 @@ pub fn Rail.step(edit self, motor_speed: F32) {
       motor_speed
     }
 
-    ring.speed = mix(ring.speed, wanted, 0.2)
-    ring.x += ring.speed * step_seconds
+    ring.drive = mix(ring.drive, wanted, 0.2)
+    ring.x += ring.drive * step_seconds
     ring.power = min(ring.power + 2 * step_seconds, 1)
   }
 
   @keep_apart()
+  for index, edit ring in @rings { ring.speed = (ring.x - places[index]) / step_seconds }
   @rings.retain(ring => ring.is_held or ring.x < finish)
 }
 

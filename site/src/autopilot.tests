@@ -26,3 +26,16 @@ test "it gives up on a slab that has nothing worth keeping" {
   after_one_slab(edit world, 20)
   expect world.shelf.recent.is_empty()
 }
+
+test "rings that a person closed near the far end don't count as sweeps" {
+  set_time_limit(3m)
+  var world = World(1)
+  for _ in 0..each(3, 9) {
+    world.grab(110)
+    world.let_go()
+    for _ in 0..2 * 60 { world.step(Settings { speed: 9, band: 12 }) }
+  }
+
+  after_one_slab(edit world, 9)
+  expect world.shelf.recent.map(kept => kept.passes) == [10]
+}

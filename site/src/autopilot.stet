@@ -10,6 +10,8 @@ pub fn act(edit world: World) {
   // It never throws away a slab that's being swept, or that has a piece worth keeping.
   claim identical(world.furnace, old world.furnace)
     or (old world.mark is none and old world.is_still() and world.phase == :loading)
+  // Whoever worked on a slab before, it's neither sawn nor thrown away short of ten passes.
+  claim old world.furnace.passes() >= 10 or world.phase == old world.phase
 
   if world.phase != :refining { return }
   if world.rail.started < rings_per_slab {

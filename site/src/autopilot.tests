@@ -39,3 +39,17 @@ test "rings that a person closed near the far end don't count as sweeps" {
   after_one_slab(edit world, 9)
   expect world.shelf.recent.map(kept => kept.passes) == [10]
 }
+
+test "it sends just ten rings along a new slab, however fast or wide they are" {
+  set_time_limit(5m)
+  settings = Settings { speed: F32(each(9, 20)), band: F32(each(8, 20)) }
+  var world = World(1)
+  world.discard_slab()
+  while world.rail.started < 10 or not world.is_still() {
+    act(edit world)
+    world.step(settings)
+    expect world.rail.started <= 10
+  }
+
+  expect world.furnace.passes() == 10
+}

@@ -247,6 +247,42 @@ test "on a phone the page fits, and a press melts the slab just if it's on the b
   expect viewer.sees_melt(100.0) and not viewer.sees_melt(54.0)
 }
 
+test "a ring stays with the finger that holds it, whatever another one does" {
+  set_time_limit(5m)
+  viewer = Viewer()
+  viewer.touch_at(1, 60.0)
+  match each("taps the chart", "slides on the chart", "crosses with the mouse") {
+    "taps the chart" => {
+      viewer.touch_at(2, 100.0, y: 45.0)
+      viewer.tab.finger_up(2)
+    }
+    "slides on the chart" => {
+      viewer.touch_at(2, 100.0, y: 45.0)
+      viewer.slide_to(2, 110.0, y: 45.0)
+    }
+    else => viewer.point_at(100.0)
+  }
+
+  viewer.look_after(2s)
+  expect viewer.sees_melt(60.0) and viewer.text(".coach").starts_with("Ease it")
+
+  viewer.slide_to(1, 80.0)
+  viewer.look_after(3s)
+  expect viewer.sees_melt(80.0) and not viewer.sees_melt(60.0)
+  viewer.tab.finger_up(1)
+  expect viewer.text(".coach").starts_with("Press on the slab")
+}
+
+test "a second finger on the slab takes over, and the first can then be lifted" {
+  set_time_limit(5m)
+  viewer = Viewer()
+  viewer.touch_at(1, 100.0)
+  viewer.touch_at(2, 60.0)
+  viewer.tab.finger_up(1)
+  viewer.look_after(2s)
+  expect viewer.sees_melt(60.0) and viewer.sees_melt(110.0) and not viewer.sees_melt(100.0)
+}
+
 test "after five passes the slab is yellow at one end, dirty at the other, and clear between" {
   set_time_limit(5m)
   viewer = Viewer()

@@ -33,6 +33,14 @@ pub fn Viewer.press_at(self, x: F64, y: F64 = 12.0) {
   @tab.pointer_down()
 }
 
+pub fn Viewer.touch_at(self, finger: Int, x: F64, y: F64 = 12.0) {
+  @tab.finger_down(css("canvas"), @left + x * @scale, @top + y * @scale, finger)
+}
+
+pub fn Viewer.slide_to(self, finger: Int, x: F64, y: F64 = 12.0) {
+  @tab.finger_move(css("canvas"), @left + x * @scale, @top + y * @scale, finger)
+}
+
 pub fn Viewer.color(self, x: F64, y: F64) -> TestColor {
   @tab.color_at(css("canvas"), @left + x * @scale, @top + y * @scale)
 }

@@ -3,6 +3,7 @@ import widgets/tooltips { Tooltips }
 import ./autopilot
 import ./coach
 import ./controls { Controls }
+import ./grip { Grip }
 import ./help { Help }
 import ./lab
 import ./legend { Legend }
@@ -15,6 +16,11 @@ with Seeds = RandomSeeds {}
 // The page has one world, and a slab is only thrown away by the person or by the autopilot.
 claim never uses World.new except [lab.first_world]
 claim never uses World.discard_slab except [lab.discard_slab, autopilot.act]
+
+// Nothing guides a ring without saying whose hand it is.
+claim never uses World.grab except [Grip.grab]
+claim never uses World.pull except [Grip.pull]
+claim never uses World.let_go except [Grip.let_go]
 
 view Page() {
   live advice = if lab.pace == :paused { "Time is stopped." } else { coach.advice(lab.world) }

@@ -1,6 +1,7 @@
 // The page's state: the world, and what the person has chosen.
 import ./assay { Purity }
 import ./autopilot
+import ./grip { Grip, Hand }
 import ./impurity { Kind }
 import ./rail { Settings }
 import ./seeds { Seeds }
@@ -17,6 +18,7 @@ pub table Pace | title: Str | rate: Int {
 fn first_world() -> World { World(Seeds.first()) }
 
 pub var world = first_world()
+var held = Grip()
 pub var pace = Pace.normal
 pub var is_automatic = true
 
@@ -42,13 +44,13 @@ pub fn tick() {
 }
 
 // Taking a ring takes over from the autopilot.
-pub fn grab(x: F32) {
+pub fn grab(hand: Hand, x: F32) {
   if @world.takes_rings() { @is_automatic = false }
-  @world.grab(x)
+  @held.grab(edit @world, hand, x)
 }
 
-pub fn pull(x: F32) { @world.pull(x) }
-pub fn let_go() { @world.let_go() }
+pub fn pull(hand: Hand, x: F32) { @held.pull(edit @world, hand, x) }
+pub fn let_go(hand: Hand) { @held.let_go(edit @world, hand) }
 pub fn choose(purity: Purity) { @world.choose(purity) }
 pub fn send_ring() { @world.send_ring() }
 pub fn saw() { @world.saw() }

@@ -57,7 +57,7 @@ fn place_in_scene(event: PointerEvent) -> Vec2 {
 // A press on the chart or the shelf does nothing.
 fn press(event: PointerEvent) {
   at = place_in_scene(event)
-  if event.button == 0 and at.y < layout.bracket_y { lab.grab(at.x) }
+  if event.button == 0 and at.y < layout.bracket_y { lab.grab(:pointer(event.id), at.x) }
 }
 
 pub view Stage() {
@@ -67,9 +67,9 @@ pub view Stage() {
       aria-label="A slab of crystal, speckled with impurities, and the ring heaters that melt it. Press on it and drag to guide a ring."
       on.mount={@screen = element}
       on.pointerdown={press(event)}
-      on.pointermove={lab.pull(place_in_scene(event).x)}
-      on.pointerup={lab.let_go()}
-      on.pointercancel={lab.let_go()}
+      on.pointermove={lab.pull(:pointer(event.id), place_in_scene(event).x)}
+      on.pointerup={lab.let_go(:pointer(event.id))}
+      on.pointercancel={lab.let_go(:pointer(event.id))}
     ></canvas>
     if @has_gpu == true { <div class="overlay"><Labels/></div> }
     if @has_gpu == false {

@@ -18,7 +18,7 @@ pub fn Grip.grab(edit self, edit world: World, hand: Hand, x: F32) {
 pub fn Grip.pull(self, edit world: World, hand: Hand, x: F32) {
   claim @holder == hand or identical(world, old world)
 
-  world.pull(x)
+  if @holder == hand { world.pull(x) }
 }
 
 pub fn Grip.let_go(edit self, edit world: World, hand: Hand) {
@@ -28,6 +28,7 @@ pub fn Grip.let_go(edit self, edit world: World, hand: Hand) {
     identical(world, old world) and @holder == old @holder
   }
 
+  if @holder != hand { return }
   @holder = none
   world.let_go()
 }

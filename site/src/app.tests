@@ -236,6 +236,13 @@ test "the keys work the bench, and the help lists them" {
   expect not tab.is_visible("Saw off the marked piece")
 }
 
+test "time stays stopped while P is held down" {
+  tab = open_tab("/")
+  tab.key_down("p")
+  tab.key_repeat("p")
+  expect tab.texts(css(".coach")) == ["Time is stopped."]
+}
+
 test "on a phone the page fits, and a press melts the slab just if it's on the bench" {
   set_time_limit(5m)
   viewer = Viewer(width: 390, height: 800)

@@ -243,6 +243,17 @@ test "time stays stopped while P is held down" {
   expect tab.texts(css(".coach")) == ["Time is stopped."]
 }
 
+test "a key that's held down doesn't undo what its press did" {
+  key = each("r", "s", "n", "p", "f")
+  tab = open_tab("/")
+  tab.key_down(key)
+  pressed = tab.screen()
+  for _ in 0..3 {
+    tab.key_repeat(key)
+    expect tab.screen() == pressed
+  }
+}
+
 test "on a phone the page fits, and a press melts the slab just if it's on the bench" {
   set_time_limit(5m)
   viewer = Viewer(width: 390, height: 800)

@@ -23,8 +23,8 @@ pub fn press(key: KeyEvent) {
     :send_ring => lab.send_ring()
     :saw => lab.saw()
     :new_slab => lab.discard_slab()
-    :pause => toggle(:paused)
-    :hurry => toggle(:fast)
+    :pause => if not key.repeat { toggle(:paused) }
+    :hurry => if not key.repeat { toggle(:fast) }
     :help => @is_open = true
   }
 }

@@ -1,4 +1,4 @@
-import test_tabs { becomes_true, css, open_tab, wait }
+import test_tabs { becomes_true, css, open_tab, role, wait }
 import ./assay { Purity }
 import ./twin { TwinSeeds, expect_same_piece, starting_settings, twin_seed }
 import ./viewer {
@@ -320,4 +320,12 @@ test "after five passes the slab is yellow at one end, dirty at the other, and c
   // Light falls through the clear part alone.
   (lit, shaded) = (viewer.across(35.0, 45.0, 27.0), viewer.across(108.0, 118.0, 27.0))
   expect lit.sum(color => color.g) > 2 * shaded.sum(color => color.g)
+}
+
+test "the Motor's tip shows when it has the keyboard's focus" {
+  tab = open_tab("/")
+  tab.focus("Motor")
+  wait(1s)
+  expect tab.texts(role(:tooltip))
+    == ["A slow ring cleans better, and a hurried one leaves stripes"]
 }

@@ -4,6 +4,11 @@ import ./assay { Purity, millimeters_per_column }
 import ./freezing { safe_speed }
 import ./lab { Pace }
 
+// Each goes on a label, for the pointer, and on its field too, which is what gets the focus.
+const motor_tip = "A slow ring cleans better, and a hurried one leaves stripes"
+const band_tip = "A wide band carries more at first, and a narrow one gets cleaner in the end"
+const autopilot_tip = "Sweeps each slab ten times, and saws it"
+
 pub view Controls() {
   <div class="controls">
     <Sliders/>
@@ -14,7 +19,7 @@ pub view Controls() {
 }
 
 view Sliders() {
-  <label class="control" data-tip="A slow ring cleans better, and a hurried one leaves stripes">
+  <label class="control" data-tip={motor_tip}>
     <span>
       "Motor "
       <b class.danger={F32(lab.motor_speed) > safe_speed}>
@@ -24,20 +29,19 @@ view Sliders() {
     <input
       type="range"
       aria-label="Motor"
+      data-tip={motor_tip}
       min="2"
       max="20"
       value={lab.motor_speed}
       on.input={lab.set_motor_speed(value)}
     />
   </label>
-  <label
-    class="control"
-    data-tip="A wide band carries more at first, and a narrow one gets cleaner in the end"
-  >
+  <label class="control" data-tip={band_tip}>
     <span>"Band " <b>"{lab.band_width * millimeters_per_column} mm"</b></span>
     <input
       type="range"
       aria-label="Band"
+      data-tip={band_tip}
       min="8"
       max="20"
       value={lab.band_width}
@@ -83,10 +87,11 @@ view Actions() {
   live can_saw = lab.world.can_saw()
 
   <div class="row">
-    <label data-tip="Sweeps each slab ten times, and saws it">
+    <label data-tip={autopilot_tip}>
       <input
         type="checkbox"
         role="switch"
+        data-tip={autopilot_tip}
         checked={lab.is_automatic}
         on.change={lab.set_automatic(checked)}
       />

@@ -343,3 +343,43 @@ test "every tip on the page shows to someone who goes through it with Tab" {
   for tip in tips { seen += tab.count(css("[data-tip=\"{tip}\"]")) }
   expect seen > 0 and seen == tab.count(css("[data-tip]"))
 }
+
+// Holds an arrow key down, with a repeat in each frame.
+fn hold_key(viewer: Viewer, key: Str, seconds: Int) {
+  viewer.tab.key_down(key)
+  for _ in 0..seconds * 10 {
+    wait(100ms)
+    viewer.tab.key_repeat(key)
+  }
+
+  viewer.tab.key_up(key)
+}
+
+test "the keyboard can close a ring anywhere, keep it still, drag it either way and let it go" {
+  set_time_limit(5m)
+  viewer = Viewer()
+  viewer.tab.focus(css("canvas"))
+  for _ in 0..44 { viewer.tab.press("right") }
+  expect viewer.place_of(".aim").is_near(90.0, 0.25)
+  viewer.tab.press("space")
+  expect not viewer.tab.is_checked("Autopilot")
+
+  // The mouse has no say over it.
+  viewer.point_at(50.0)
+  viewer.look_after(2s)
+  expect viewer.sees_melt(90.0) and not viewer.sees_melt(100.0)
+
+  hold_key(viewer, "left", seconds: 4)
+  expect viewer.text(".coach").starts_with("A band that goes backward")
+  viewer.look_after(1s)
+  expect viewer.sees_melt(68.0) and not viewer.sees_melt(90.0)
+
+  hold_key(viewer, "right", seconds: 2)
+  expect viewer.text(".coach").starts_with("Ease it")
+  viewer.look_after(1s)
+  expect viewer.sees_melt(81.0) and not viewer.sees_melt(68.0)
+
+  viewer.tab.press(each("space", "tab"))
+  viewer.look_after(3s)
+  expect viewer.sees_melt(98.0) and not viewer.sees_melt(81.0)
+}

@@ -9,6 +9,7 @@ h1 { margin: 0; font: 400 1.5rem/1.2 Georgia, serif; color: #dcecff; white-space
 .stage { position: relative; flex: 1; min-height: min(56vw, 20rem); }
 .stage canvas { position: absolute; inset: 0; width: 100%; height: 100%; touch-action: pan-y; cursor: grab; }
 .stage canvas:active { cursor: grabbing; }
+.stage canvas:focus-visible { outline-offset: -2px; }
 .stage .alert { position: absolute; inset: 40% auto auto 50%; translate: -50%; }
 .overlay { position: absolute; inset: 0; container-type: size; pointer-events: none; }
 
@@ -25,6 +26,10 @@ h1 { margin: 0; font: 400 1.5rem/1.2 Georgia, serif; color: #dcecff; white-space
 .labels .unmet { font-weight: 400; color: inherit; background: none; }
 .labels .limit, .labels b { color: #d9f3ff; }
 .labels .caption, .labels .kept { translate: -50% 0; }
+.labels .keys { display: none; color: #ffd9b0; }
+.labels .hint { padding: 0.1em 0.7em; border-radius: 1em; font-size: 1.15em; background: #0b0f1a; }
+.labels .aim { font-size: 1.5em; }
+canvas:focus-visible + .overlay .keys { display: block; }
 .labels em { color: #ffc46b; }
 
 main > footer { display: grid; gap: 0.6rem; padding: 0.7rem 1.5rem 0.9rem; border-top: 1px solid #1a2233; background: #0b0f1a; }

@@ -19,7 +19,7 @@ claim never uses World.discard_slab except [lab.discard_slab, autopilot.act]
 
 // Nothing guides a ring without saying whose hand it is.
 claim never uses World.grab except [Grip.grab]
-claim never uses World.pull except [Grip.pull]
+claim never uses World.pull except [Grip.pull, Grip.steer]
 claim never uses World.let_go except [Grip.let_go]
 
 view Page() {

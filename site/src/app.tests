@@ -369,17 +369,18 @@ test "the keyboard can close a ring anywhere, keep it still, drag it either way 
   viewer.look_after(2s)
   expect viewer.sees_melt(90.0) and not viewer.sees_melt(100.0)
 
+  // From here on it's found by its lamp. The motor's speed is 6 cells a second.
   hold_key(viewer, "left", seconds: 4)
   expect viewer.text(".coach").starts_with("A band that goes backward")
   viewer.look_after(1s)
-  expect viewer.sees_melt(68.0) and not viewer.sees_melt(90.0)
+  expect is_green(viewer.color(67.0, -10.5))
 
   hold_key(viewer, "right", seconds: 2)
   expect viewer.text(".coach").starts_with("Ease it")
   viewer.look_after(1s)
-  expect viewer.sees_melt(81.0) and not viewer.sees_melt(68.0)
+  expect is_green(viewer.color(79.0, -10.5))
 
   viewer.tab.press(each("space", "tab"))
   viewer.look_after(3s)
-  expect viewer.sees_melt(98.0) and not viewer.sees_melt(81.0)
+  expect is_green(viewer.color(97.0, -10.5))
 }

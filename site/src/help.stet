@@ -49,6 +49,10 @@ pub view Help() {
           "pure. The marked piece is the longest one that, taken as a whole, meets the purity you chose. "
           "Can you keep 160 mm at 99.99%?"
         </p>
+        <p>
+          "To guide a ring by the keyboard, Tab to the picture. The arrow keys choose a place, and "
+          "Space takes a ring there. They then drag it at about the motor's speed, and Space lets go."
+        </p>
         <shortcuts.Sheet commands={commands}/>
         <button on.click={@is_open = false}>"Close"</button>
       </div>

@@ -49,6 +49,12 @@ pub fn grab(hand: Hand, x: F32) {
   @held.grab(edit @world, hand, x)
 }
 
+// The keyboard has no button to keep down, so one press takes a ring and the next lets it go.
+pub fn toggle_grip() {
+  if @held.is_holding(@world, :keyboard) { let_go(:keyboard) } else { grab(:keyboard, @world.rail.hand) }
+}
+
+pub fn steer(way: F32) { @held.steer(edit @world, way, @settings.speed) }
 pub fn pull(hand: Hand, x: F32) { @held.pull(edit @world, hand, x) }
 pub fn let_go(hand: Hand) { @held.let_go(edit @world, hand) }
 pub fn choose(purity: Purity) { @world.choose(purity) }

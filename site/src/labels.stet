@@ -3,15 +3,20 @@ import shading { vec2 }
 import ./lab
 import ./picture/chart
 import ./picture/gems
-import ./picture/layout { bracket_y, chart_floor, scene, shelf_y, slab_size, slot_x }
+import ./picture/layout { bracket_y, chart_floor, rail_y, scene, shelf_y, slab_size, slot_x }
 import ./shelf { slot_count }
 
 pub view Labels() {
   live mark = lab.world.mark
   live purity = lab.world.purity
   live is_in_chucks = lab.world.phase is not :loading | :shelving
+  live hand = lab.world.rail.hand
 
   <div class="labels">
+    <Label class="keys aim" x={@hand} y={rail_y + 3.5} aria-hidden="true">"▼"</Label>
+    <Label class="keys hint" x={slab_size.x / 2} y={slab_size.y + 3}>
+      "← and → move along the rail. Space takes a ring, or lets it go."
+    </Label>
     if @is_in_chucks and @mark is some(piece) {
       <Label class="mark" x={F32(piece.from + piece.to) / 2} y={bracket_y}>
         "Keep {piece.millimeters()} mm"

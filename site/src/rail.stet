@@ -16,6 +16,9 @@ const reach: F32 = 9
 // A ring that's pulled faster than this would pass without melting anything, so it lags behind.
 const top_speed: F32 = 26
 
+// A held ring goes at this many cells a second for each cell that it's behind the hand.
+pub const eagerness: F32 = 3
+
 // `speed` is the motor's, in cells a second, and `band` is how wide a ring melts if it stands
 // still.
 pub data Settings { speed: F32, band: F32 }
@@ -38,6 +41,8 @@ pub fn Rail.new() -> Rail { Rail {} }
 
 // How far the last ring has got from the start.
 pub fn Rail.head_start(self) -> F32 { (@rings.first()?.x else finish) + overrun }
+
+pub fn Rail.held(self) -> Ring? { @rings.first_where(ring => ring.is_held) }
 
 pub fn Rail.can_send(self) -> Bool { @rings.size < most_rings and @head_start() >= spacing }
 
@@ -86,7 +91,7 @@ pub fn Rail.step(edit self, motor_speed: F32) {
   places = @rings.map(ring => ring.x)
   for edit ring in @rings {
     wanted = if ring.is_held {
-      clamp((@hand - ring.x) * 3, -top_speed, top_speed)
+      clamp((@hand - ring.x) * eagerness, -top_speed, top_speed)
     } else {
       motor_speed
     }

@@ -1,4 +1,4 @@
-// The canvas: it passes the pointer to the world, steps it at a steady rate, and draws it.
+// The canvas: it passes the pointer and the keys to the world, steps it at a steady rate, and draws it.
 import browser
 import gpu
 import graphics
@@ -63,13 +63,18 @@ fn press(event: PointerEvent) {
 pub view Stage() {
   <div class="stage">
     <canvas
-      role="img"
-      aria-label="A slab of crystal, speckled with impurities, and the ring heaters that melt it. Press on it and drag to guide a ring."
+      role="application"
+      tabindex="0"
+      aria-label="A slab of crystal, speckled with impurities, and the ring heaters that melt it. Press on it and drag to guide a ring, or use the arrow keys and Space."
       on.mount={@screen = element}
       on.pointerdown={press(event)}
       on.pointermove={lab.pull(:pointer(event.id), place_in_scene(event).x)}
       on.pointerup={lab.let_go(:pointer(event.id))}
       on.pointercancel={lab.let_go(:pointer(event.id))}
+      on.keydown.left.prevent={lab.steer(-1)}
+      on.keydown.right.prevent={lab.steer(1)}
+      on.keydown.space.prevent={if not event.repeat { lab.toggle_grip() }}
+      on.blur={lab.let_go(:keyboard)}
     ></canvas>
     if @has_gpu == true { <div class="overlay"><Labels/></div> }
     if @has_gpu == false {

@@ -17,6 +17,10 @@ with Seeds = RandomSeeds {}
 claim never uses World.new except [lab.first_world]
 claim never uses World.discard_slab except [lab.discard_slab, autopilot.act]
 
+// The same goes for the saw, and only the person chooses a purity.
+claim never uses World.saw except [lab.saw, autopilot.act]
+claim never uses World.choose except [lab.choose]
+
 // Nothing guides a ring without saying whose hand it is.
 claim never uses World.grab except [Grip.grab]
 claim never uses World.pull except [Grip.pull, Grip.steer]

@@ -177,6 +177,11 @@ test "the shelf lists the newest piece first, and calls only each purity's longe
   expect viewer.text(".kept b") == "{shorter} mm | {longer} mm"
   expect viewer.text(".kept div") == "99.9% in 1 pass | 99.9% in 2 passes"
   expect viewer.text(".kept b:has(+ em)") == "{longer} mm"
+
+  // No claim stops a handler from starting the whole world afresh.
+  viewer.tab.click("New slab")
+  wait(1s)
+  expect viewer.text(".kept b") == "{shorter} mm | {longer} mm"
 }
 
 test "the sliders set a band's speed and width, and time can be stopped or hurried" {

@@ -3,7 +3,7 @@ import ./cells { cell_count }
 import ./currents
 import ./dice { Dice }
 import ./freezing
-import ./heat { Heat }
+import ./heat { Heat, melting_point }
 import ./pools { moved_only_through_melt }
 import ./rail { Ring }
 import ./slab { Slab }
@@ -18,7 +18,9 @@ pub type Furnace {
   steps: u32 = 0,
 } where freezes.size == cell_count
   // A cell counts as molten just if it's hot enough, which is what the picture shows.
-  claim every cell in 0..cell_count { @slab.molten[cell] == @heat.melts(cell) }
+  claim every cell in 0..cell_count {
+    @slab.molten[cell] == (@heat.temperatures[cell] >= melting_point)
+  }
   claim every method { moved_only_through_melt(old @slab, @slab.specks) }
 
 pub fn Furnace.new(seed: Int) -> Furnace {

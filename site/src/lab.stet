@@ -33,6 +33,8 @@ pub live settings = Settings { speed: F32(@motor_speed), band: F32(@band_width) 
 // Moves the world on by one step's worth of real time.
 pub fn tick() {
   claim never uses World.discard_slab except [autopilot.act]
+  claim never uses World.saw except [autopilot.act]
+  claim never uses World.choose
 
   // Nobody wants to sit through a slow ring once they've asked for the saw.
   is_waiting = @world.phase == :cooling and not @world.rail.rings.is_empty()
@@ -51,7 +53,11 @@ pub fn grab(hand: Hand, x: F32) {
 
 // The keyboard has no button to keep down, so one press takes a ring and the next lets it go.
 pub fn toggle_grip() {
-  if @held.is_holding(@world, :keyboard) { let_go(:keyboard) } else { grab(:keyboard, @world.rail.hand) }
+  if @held.is_holding(@world, :keyboard) {
+    let_go(:keyboard)
+  } else {
+    grab(:keyboard, @world.rail.hand)
+  }
 }
 
 pub fn steer(way: F32) { @held.steer(edit @world, way, @settings.speed) }

@@ -1,4 +1,5 @@
-// The canvas: it passes the pointer and the keys to the world, steps it at a steady rate, and draws it.
+// The canvas: it passes the pointer and the keys to the world, steps it at a steady rate, and draws
+// it.
 import browser
 import gpu
 import graphics

@@ -30,6 +30,10 @@ pub type World {
   // The saw never cuts into a melt, or a ring.
   claim if @phase is :sawing | :shelving { @furnace.slab.is_solid() and @mark is not none }
   claim if @phase is :sawing | :shelving { @rail.rings.is_empty() }
+  // A saw that's waiting is never kept waiting by a ring in someone's hand.
+  claim if @phase == :cooling {
+    every ring in @rail.rings { not ring.is_held }
+  }
   claim 0 <= @steps_in_phase <= @phase.steps
   // Nothing that a person does moves a speck or melts a cell, short of asking for a new slab.
   claim every pub method except [step, discard_slab] { identical(@furnace, old @furnace) }
@@ -96,8 +100,8 @@ pub fn World.count_marked(self, kind: Kind) -> Size {
 // Taking a ring, or sending one, calls off a saw that's waiting.
 pub fn World.grab(edit self, x: F32) {
   if not @takes_rings() { return }
-  @rail.grab(x)
   @begin(:refining)
+  @rail.grab(x)
 }
 
 pub fn World.send_ring(edit self) {
@@ -180,12 +184,18 @@ fn World.refine(edit self, settings: Settings) {
 
 // The last ring has gone, and so has its glow.
 pub fn World.is_still(self) -> Bool {
+  claim if result { @rail.rings.is_empty() and @furnace.slab.is_solid() }
+
   @rail.rings.is_empty() and @furnace.slab.is_solid() and @furnace.heat.is_cold()
 }
 
 fn World.begin(edit self, phase: Phase) {
   proved require if phase is :sawing | :shelving {
     @furnace.slab.is_solid() and @mark is not none and @rail.rings.is_empty()
+  }
+
+  proved require if phase == :cooling {
+    every ring in @rail.rings { not ring.is_held }
   }
 
   (@phase, @steps_in_phase) = (phase, 0)

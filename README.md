@@ -3,7 +3,8 @@
 A zone refining bench, drawn in the browser by WebGPU. A cloudy slab holds 3,900 specks of impurity. Ring heaters melt narrow bands in it, and as a band moves on and refreezes, most of the copper and gallium travel with the liquid. Boron prefers the solid, and creeps the other way. After a few passes the middle is clear, and you can saw it out and put it on the shelf.
 
 - **Press on the slab** to close a ring round it, and **drag** it either way. Let go, and the motor takes over. There can be five rings at once.
-- **Don't hurry.** Above 18 mm/s a ring's lamp starts to turn red, and the crystal traps impurities in stripes.
+- **By the keyboard,** Tab to the picture. The arrow keys choose a place, and Space takes a ring there. They then drag it at about the motor's speed, until Space or Tab lets go.
+- **Don't hurry.** Above 18 mm/s a ring's lamp starts to turn red, and the crystal traps more and more impurities. By 28 mm/s it leaves them in stripes.
 - **Choose a purity,** and the longest piece that meets it is marked. **Saw it off** lets the rings finish, and then cuts the piece that's marked by then.
 - **While the lamp is green,** a first pass carries most of the left half's copper out of it, and going slower or widening the band never makes it clean worse, beyond chance. A narrow band gets cleaner in the end.
 - Change the motor's speed and the band's width, stop or hurry time, or press an impurity's name to see it alone.
@@ -16,6 +17,13 @@ stet test --thorough --scripts   # the page's tests need Chromium
 slow/every_setting.sh            # compares first passes at every green setting
 ```
 
+## Questions for the owner
+
+- **Should the shelf outlast a reload?** Today a reload loses it, with its records and the slab. A sixth piece also pushes off the oldest, even if that's the best, and the autopilot's pieces count. The shelf could be saved in the browser.
+- **Should every part of the marked piece be pure enough?** Today only its average has to be. At 99.9%, three passes mark about 215 mm, which takes in the boron at one end and the start of the dirty part at the other. Judging each slice would mark just the clear part, but chance specks would cut it short.
+- **Should New slab ask first?** Today the button, or N, throws away a swept slab at once, with no undo. The autopilot also throws away one that has nothing marked at the chosen purity, though a lower one might have kept most of it.
+- **Should a sweep that misses the left end count as a pass?** Today a pass is one slab's worth of refreezing, so a first drag that leaves a few millimeters unmelted ends on "0 passes". It could be rounded.
+
 ## Where the brief was silent
 
 - A piece's purity is that of the whole piece, so it may take in a dirty stripe if the crystal around it makes up for that. Cuts fall between the slab's 120 columns, which are 2 mm wide.
@@ -24,6 +32,10 @@ slow/every_setting.sh            # compares first passes at every green setting
 - A pass is one slab's worth of refreezing, however the rings shared it.
 - A speck that the crystal turns away is stirred in anywhere across its pool, unless the ring is hurried. A pool starts to fill up once an impurity is six times as thick there as in a raw slab, and takes no more at nine. So a 16 mm band fills up during its first pass, and going slower than 12 mm/s then helps little with the copper.
 - The impurities take the sides that they do in germanium, but the amounts and speeds are chosen to be seen. Don't take figures from it.
+- The autopilot counts the passes that a person has already made, and makes up the rest of the ten.
+- A ring belongs to the finger, mouse or keyboard that last took hold of one. The others don't move it or drop it.
+- A ring's lamp shows how fast it really goes, even while another ring shoves it or holds it up.
+- While the saw waits for the rings, 1× runs at 4×.
 - Taking a ring or sending one calls off a saw that's waiting. If there's no room to send one, nothing happens. If nothing is marked once the rings have finished, the saw gives up.
 - The shelf holds the last five pieces, and is emptied by a reload.
 
@@ -31,27 +43,29 @@ slow/every_setting.sh            # compares first passes at every green setting
 
 - **The slab always holds the same count of each impurity.** (slab.stet)
 - **Impurities move only through molten cells.** In each of the world's steps, a speck in a solid cell doesn't move at all, and one in the melt ends in a cell that's joined to where it began by molten cells, side to side. So none enters the crystal, or passes a column that's all solid. A cell is molten just if it's at the melting point or above. Grabbing, pulling, letting go, sending a ring, choosing a purity and asking for the saw move no speck. (world.stet, furnace.stet, pools.stet)
-- **The slab is changed for another in only two ways:** by New slab, or when its piece reaches the shelf, after the saw was asked for. The autopilot throws away only a slab that has nothing marked. (world.stet, autopilot.stet)
+- **The slab is changed for another in only two ways:** by New slab, or when its piece reaches the shelf, after the saw was asked for. The autopilot throws away only a slab that has nothing marked, and neither saws nor throws away one whose count of passes is under ten. (world.stet, autopilot.stet)
 - **The marked piece meets the chosen purity, and no longer piece does,** nor does one as long that's farther left. Nothing is marked only if no piece meets it. This holds after every step and every action, and only a choice changes the purity. (assay.stet, world.stet)
 - **The piece on the shelf is the one that was marked** when the saw started, with the purity that was chosen then and its true count of specks, which is no more than that purity allows. The earlier pieces move along unchanged, and only a full shelf loses its oldest. Nothing else changes the shelf. (world.stet, shelf.stet)
-- The saw runs only on a slab that's all solid and has no rings, and no action disturbs it. (world.stet)
+- The saw runs only on a slab that's all solid and has no rings, and no action disturbs it. No ring is held while it waits. (world.stet)
 - The count of each impurity in the marked piece, which the legend is given, is the true one. (world.stet)
 - There are never more than five rings, and at most one is held. (rail.stet)
+- Only the hand that last took hold can pull a held ring, or let go of it. Which hand an event comes from is only tested. (grip.stet)
 
-These are proved of the world and its methods. They say what may happen, and not that anything does, so a melt that never moved or a saw that never finished would keep them. No proof says which method a button calls, or what's drawn. The compiler does check that the page makes a world only through `lab.first_world`, and that time passing discards a slab only through the autopilot. (app.stet, lab.stet)
+These are proved of the world and its methods. They say what may happen, and not that anything does, so a melt that never moved or a saw that never finished would keep them. No proof says which method a button calls, or what's drawn. The compiler does check that the page makes a world only through `lab.first_world`, that it guides rings only through grip.stet, that time passing discards a slab or asks for the saw only through the autopilot, and that a purity is chosen only through `lab.choose`, which time passing never calls. It doesn't check that `lab.first_world` is called just once. (app.stet, lab.stet)
 
 ## What's only tested
 
 - That refining works: a calm pass herds copper and gallium to the far end, boron gathers at the near end, a hurried pass leaves stripes, the dirty end is a length of the slab, and the currents keep a pool that stands still evenly mixed. These tests use fixed seeds.
 - What the sliders teach. From 4 to 18 mm/s, a slower or wider first pass leaves no more copper or gallium in the left half, give or take 40 specks in an average of five slabs. The gate compares 16 settings, and slow/every_setting.sh all of them. On drawn slabs and green settings, a pass removes over half of that copper, and leaves no stripes and no streak. At the four corners of those settings, three passes mark 150 mm at 99.9%.
 - The figures that the proofs are given: that the counts are 2,000 of copper, 1,600 of gallium and 300 of boron, that each purity's percentage matches its limit, and that the limits on the rings and the shelf are five.
-- How the rings move and melt the slab. On drawn lists of moves, with any number of them in one step, the rings stay in order, are apart after each step, never leap, and all leave once they're let go.
+- How the rings move and melt the slab. On drawn lists of moves, with any number of them in one step, the rings stay in order, are apart after each step, never leap, give their true speeds, and all leave once they're let go.
 - How passes are counted, when a pool fills up, the rest of the autopilot, and that the saw finishes or is called off when it should.
 - The page's figures. On one slab, the mark's length and place and the legend's three counts are exactly those of a second world that's given the same moves, both under the saw and in the middle of a pass at each purity.
+- The controls: two pointers at once, guiding a ring by the keyboard, keys that are held down, and that Tab reaches every tip.
 - What's shown. site/src/app.tests opens the page with a GPU, looks for the slab, the melt, the specks, the rings, the mark, the chart, the saw and the shelf, and reads the labels. That GPU is in software, so the frame rate on a real one hasn't been measured.
 
 ## The code
 
-It's in site/src. slab.stet and assay.stet keep the rules, in whole numbers. heat.stet, currents.stet, crowding.stet and freezing.stet are the physics, which can only ask the slab to move a speck. world.stet joins them to the rail, the saw and the shelf. All of that runs on the CPU, and picture/ draws it, starting from picture.stet. app.stet is the page, and lab.stet has its state. Its first slab's seed comes through seeds.stet, so that a test can choose it.
+It's in site/src. slab.stet and assay.stet keep the rules, in whole numbers. heat.stet, currents.stet, crowding.stet and freezing.stet are the physics, which can only ask the slab to move a speck. world.stet joins them to the rail, the saw and the shelf, and grip.stet says whose hand has a ring. All of that runs on the CPU, and picture/ draws it, starting from picture.stet. app.stet is the page, and lab.stet has its state. Its first slab's seed comes through seeds.stet, so that a test can choose it.
 
 The page uses Stet's look, icons, dialog, tooltips and shortcuts. It leaves out toasts, since the coach's line already says what happened, and extra/data_table, since the legend is three buttons and the shelf is a picture.

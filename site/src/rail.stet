@@ -27,8 +27,8 @@ pub data Settings { speed: F32, band: F32 }
 // goes, since another may shove it or hold it up. `power` rises from 0.0 to 1.0 as it warms up.
 pub data Ring { x: F32, drive: F32 = 0, speed: F32 = 0, power: F32 = 0, is_held: Bool = false }
 
-// The rings are in order from left to right. `hand` is where the held one is being pulled to, and
-// `started` counts all the rings that there have been.
+// The rings are in order from left to right. `hand` is where the held one is being pulled to, or
+// where the keyboard would take one. `started` counts all the rings that there have been.
 pub type Rail {
   pub readonly rings: List<Ring> = [],
   pub readonly hand: F32 = 0,

@@ -17,12 +17,19 @@ stet test --thorough --scripts   # the page's tests need Chromium
 slow/every_setting.sh            # compares first passes at every green setting
 ```
 
-## Questions for the owner
+## The notebook
 
-- **Should the shelf outlast a reload?** Today a reload loses it, with its records and the slab. A sixth piece also pushes off the oldest, even if that's the best, and the autopilot's pieces count. The shelf could be saved in the browser.
-- **Should every part of the marked piece be pure enough?** Today only its average has to be. At 99.9%, three passes mark about 215 mm, which takes in the boron at one end and the start of the dirty part at the other. Judging each slice would mark just the clear part, but chance specks would cut it short.
-- **Should New slab ask first?** Today the button, or N, throws away a swept slab at once, with no undo. The autopilot also throws away one that has nothing marked at the chosen purity, though a lower one might have kept most of it.
-- **Should a sweep that misses the left end count as a pass?** Today a pass is one slab's worth of refreezing, so a first drag that leaves a few millimeters unmelted ends on "0 passes". It could be rounded.
+- **Bench time** is the world's time during which any of this slab was molten, whatever the pace. It's beside the passes, and both are in tenths, rounded down.
+- **A reading** is written each time the slab turns all solid after a melt. It has the slab's number, passes and bench time, the Motor and Band during that melt, the longest piece at each purity, each impurity's count in twelve 20 mm slices, and whether the autopilot is on. A setting that changed reads "mixed", and the Motor reads "by hand" if a ring was held. A slab gets the next number at its first reading, and one that's thrown away in mid-melt writes nothing more.
+- **k** is given for copper and gallium in a slab's first reading, if just one ring swept the whole slab, at one Band and one Motor speed, and not by hand. It's the hundredth from 0.01 to 1.00 for which C/C₀ = 1 − (1 − k)·exp(−k·x/l) has the least squared error at the middles of the first six slices, and the smaller on a tie. Any other reading says why it has none.
+- **The plot** shows one impurity's C/C₀ in up to three readings, or in the newest until you pick. Its axis is logarithmic, with zero set apart. A reading with a k gets its curve, dashed, which ends one band short of the far end.
+- **It outlasts a reload,** and so does its numbering. It holds 100 readings. Beyond that the oldest of the autopilot's goes, even if that's the new one, or else the oldest of all. **Download** gives CSV, oldest first, with a row for each reading and impurity. **Clear** asks first.
+
+These must always hold:
+
+- A reading is true of the slab at that moment. Its slices add up to 2,000, 1,600 and 300, and its lengths are those that the mark would show.
+- A reading never changes once written, and the autopilot never pushes out one of yours.
+- Using the notebook moves no speck, and changes neither the mark nor the shelf.
 
 ## Where the brief was silent
 
@@ -37,7 +44,12 @@ slow/every_setting.sh            # compares first passes at every green setting
 - A ring's lamp shows how fast it really goes, even while another ring shoves it or holds it up.
 - While the saw waits for the rings, 1× runs at 4×.
 - Taking a ring or sending one calls off a saw that's waiting. If there's no room to send one, nothing happens. If nothing is marked once the rings have finished, the saw gives up.
-- The shelf holds the last five pieces, and is emptied by a reload.
+- The shelf holds the last five pieces, and is emptied by a reload. It gives whole passes.
+- New slab doesn't ask first.
+- Only what happens while some of the slab is molten counts toward "mixed" and "by hand", and it counts even while time is stopped. So a ring that's placed and let go before it melts anything is the motor's.
+- A ring that hasn't reached the slab when the melt ends doesn't cost that reading its k.
+- A slab's number is never given out again, even after Clear, or when its only reading was the autopilot's and found no room.
+- With three readings picked, the others can't be until one is unpicked. With none picked, or none of them left, the plot goes back to the newest.
 
 ## What's proved
 

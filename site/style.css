@@ -47,7 +47,7 @@ label.control { width: 9rem; }
 .gallium { --speck: #ff62d0; }
 .boron { --speck: #ffe23e; }
 .legend { display: flex; flex-wrap: wrap; align-items: center; gap: 0.25rem; margin-inline-start: auto; font-variant-numeric: tabular-nums; }
-.passes { margin-inline-end: 1rem; color: #a5b4cc; }
+.tally { display: grid; min-width: 7.5rem; line-height: 1.25; color: #a5b4cc; }
 .entry { display: grid; grid-template-columns: auto 1fr; align-items: center; gap: 0 0.5rem; width: 8.75rem; padding: 0.25rem 0.6rem; border-radius: 0.5rem; line-height: 1.25; text-align: start; white-space: nowrap; }
 .entry::before { content: ""; grid-row: span 2; width: 0.6rem; height: 0.6rem; border-radius: 50%; background: var(--speck); box-shadow: 0 0 0.6rem var(--speck); }
 .entry:hover { background: #141b2c; }
@@ -60,7 +60,7 @@ label.control { width: 9rem; }
   main > header { justify-content: space-between; column-gap: 0; }
   h1 { font-size: 1.2rem; }
   .legend { width: 100%; justify-content: center; gap: 0; }
-  .passes { order: 1; width: 100%; margin: 0; text-align: center; }
+  .tally { order: 1; display: flex; justify-content: center; align-items: baseline; gap: 0.75rem; width: 100%; }
   .entry { width: 33%; padding-inline: 0.35rem; font-size: 0.8rem; }
   .coach { min-height: 2lh; font-size: 0.85rem; }
   .controls { column-gap: 1rem; }

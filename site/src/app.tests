@@ -91,7 +91,7 @@ test "the saw cuts at the mark, the piece lands on the shelf, and a raw slab fol
   viewer.tab.click("Saw it off")
   expect becomes_true(30s, () => viewer.tab.is_disabled("New slab"))
   expect viewer.text(".coach") == "That's the longest piece that is 99.9% pure."
-  expect viewer.text(".passes") == "2 passes"
+  expect viewer.text(".passes") == "2.0 passes"
   expect viewer.text(".entry b") == "Copper 2,000 | Gallium 1,600 | Boron 300"
 
   var twin = World(twin_seed)
@@ -313,7 +313,7 @@ test "after five passes the slab is yellow at one end, dirty at the other, and c
   wait(7s)
   viewer.tab.click("Autopilot")
   viewer.look_after(6s)
-  expect viewer.text(".passes") == "5 passes"
+  expect viewer.text(".passes") == "5.0 passes"
   expect viewer.text(".coach") == "Saw off the marked piece, or sweep again to make it longer."
 
   (near, middle, far) =
@@ -388,4 +388,19 @@ test "the keyboard can close a ring anywhere, keep it still, drag it either way 
   viewer.tab.press(each("space", "tab"))
   viewer.look_after(3s)
   expect is_green(viewer.color(97.0, -10.5))
+}
+
+test "the header gives the passes and the bench time, which goes by the world's time" {
+  set_time_limit(5m)
+  viewer = Viewer()
+  expect viewer.text(".tally > *") == "0.0 passes | 0.0 s bench time"
+  viewer.tab.click("4×")
+  wait(2s)
+  viewer.tab.click("Pause")
+  wait(2s)
+
+  // Eight seconds have passed, less about half of one before the first ring melted anything.
+  expect viewer.text(".tally > *") == "0.3 passes | 7.5 s bench time"
+  viewer.tab.click("New slab")
+  expect viewer.text(".tally > *") == "0.0 passes | 0.0 s bench time"
 }

@@ -7,13 +7,18 @@ import ./heat { Heat, melting_point }
 import ./pools { moved_only_through_melt }
 import ./rail { Ring }
 import ./slab { Slab }
-import ./tempo { step_seconds }
+import ./tempo { step_seconds, steps_per_second }
 
-// `freezes` says how many times each cell has refrozen.
+// Passes and seconds are both given in tenths, rounded down.
+pub type Tenths = Decimal(1)
+
+// `freezes` says how many times each cell has refrozen, and `molten_steps` how many steps have left
+// any of them molten.
 pub type Furnace {
   pub readonly slab: Slab,
   pub readonly heat: Heat,
   pub readonly freezes: List<u32>,
+  pub readonly molten_steps: Int = 0,
   dice: Dice,
   steps: u32 = 0,
 } where freezes.size == cell_count
@@ -35,7 +40,16 @@ pub fn Furnace.new(seed: Int) -> Furnace {
 // A pass is one whole slab's worth of refreezing, however the rings shared it.
 pub fn Furnace.passes(self) -> Int { @freezes.sum(count => Int(count)) / cell_count }
 
+pub fn Furnace.passes_in_tenths(self) -> Tenths {
+  Tenths.units(@freezes.sum(count => Int(count)) * 10 / cell_count)
+}
+
+// The seconds of the world's time during which any of this slab has been molten.
+pub fn Furnace.bench_time(self) -> Tenths { Tenths.units(@molten_steps * 10 / steps_per_second) }
+
 pub fn Furnace.step(edit self, rings: [Ring], band: F32) {
+  claim @molten_steps == old @molten_steps + (if @slab.is_solid() { 0 } else { 1 })
+
   @steps = @steps +% 1
   @heat.step(rings, band)
   currents.stir(edit @slab, @heat, F32(@steps) * step_seconds, edit @dice)
@@ -44,4 +58,6 @@ pub fn Furnace.step(edit self, rings: [Ring], band: F32) {
     if @slab.molten[cell] and not @heat.melts(cell) { @freezes[cell] += 1 }
     @slab.set_molten(cell, @heat.melts(cell))
   }
+
+  if not @slab.is_solid() { @molten_steps += 1 }
 }

@@ -9,10 +9,14 @@ table habit(kind: Kind) -> Str {
 }
 
 pub view Legend() {
-  live passes = lab.world.furnace.passes()
+  live passes = lab.world.furnace.passes_in_tenths()
+  live bench_time = lab.world.furnace.bench_time()
 
   <div class="legend">
-    <span class="passes">{@passes.with_noun("pass", "passes")}</span>
+    <div class="tally">
+      <span class="passes">"{@passes} passes"</span>
+      <small class="bench-time">"{@bench_time} s bench time"</small>
+    </div>
     for kind in Kind.all { <Entry kind={kind}/> }
   </div>
 }

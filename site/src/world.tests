@@ -140,3 +140,29 @@ test "the help's challenge can be met, by many narrow bands" {
 
   expect (world.mark?.millimeters() else 0) >= 160
 }
+
+test "bench time runs only while something is molten, is rounded down, and is each slab's own" {
+  var world = World(1)
+  while world.furnace.slab.is_solid() { world.step(calm) }
+  for _ in 1..65 { world.step(calm) }
+  expect world.furnace.bench_time() == 1.0
+  world.step(calm)
+  expect world.furnace.bench_time() == 1.1
+
+  while not world.furnace.slab.is_solid() { world.step(calm) }
+  frozen_at = world.furnace.bench_time()
+  world.run_for(3)
+  expect world.furnace.bench_time() == frozen_at
+  world.discard_slab()
+  expect world.furnace.bench_time() == 0.0
+}
+
+test "a sweep that misses the left end counts for 0.9 of a pass" {
+  var world = World(1)
+  world.discard_slab()
+  world.run_for(1)
+  world.grab(6)
+  world.let_go()
+  world.run_for(25)
+  expect world.furnace.passes() == 0 and world.furnace.passes_in_tenths() == 0.9
+}

@@ -70,8 +70,16 @@ pub fn discard_slab() { @world.discard_slab() }
 
 pub fn set_pace(chosen: Pace) { @pace = chosen }
 pub fn set_automatic(is_on: Bool) { @is_automatic = is_on }
-pub fn set_motor_speed(speed: Int) { @motor_speed = speed }
-pub fn set_band_width(width: Int) { @band_width = width }
+
+pub fn set_motor_speed(speed: Int) {
+  @motor_speed = speed
+  @world.note_settings(@settings)
+}
+
+pub fn set_band_width(width: Int) {
+  @band_width = width
+  @world.note_settings(@settings)
+}
 
 pub fn toggle_spotlight(kind: Kind) {
   @spotlight = if @spotlight == kind { none } else { kind }

@@ -2,8 +2,10 @@
 import ./assay { Piece, Purity, is_best, longest_pure_piece }
 import ./furnace { Furnace }
 import ./impurity { Kind }
+import ./melt { Melt }
 import ./pools { moved_only_through_melt }
 import ./rail { Rail, Settings }
+import ./reading { Reading }
 import ./shelf { Kept, Shelf }
 
 // Each slab goes through these in order. `steps` is the least time that one takes.
@@ -22,11 +24,14 @@ pub type World {
   pub readonly mark: Piece?,
   pub readonly shelf: Shelf = Shelf(),
   pub readonly phase: Phase = :refining,
+  melt: Melt? = none,
   steps_in_phase: Int = 0,
   seed: Int,
 }
   // The mark is never out of date.
   claim is_best(@mark, @furnace.slab.specks, @purity)
+  // A melt is followed from start to finish, and leaves nothing behind for the next.
+  claim (@melt is none) == @furnace.slab.is_solid()
   // The saw never cuts into a melt, or a ring.
   claim if @phase is :sawing | :shelving { @furnace.slab.is_solid() and @mark is not none }
   claim if @phase is :sawing | :shelving { @rail.rings.is_empty() }
@@ -102,6 +107,7 @@ pub fn World.grab(edit self, x: F32) {
   if not @takes_rings() { return }
   @begin(:refining)
   @rail.grab(x)
+  if edit @melt is some(melt) { melt.note_rings(@rail) }
 }
 
 pub fn World.send_ring(edit self) {
@@ -113,6 +119,11 @@ pub fn World.send_ring(edit self) {
 pub fn World.pull(edit self, x: F32) { @rail.pull(x) }
 
 pub fn World.let_go(edit self) { @rail.let_go() }
+
+// A slider may be moved and put back between two steps, as it can while time is stopped.
+pub fn World.note_settings(edit self, settings: Settings) {
+  if edit @melt is some(melt) { melt.note_settings(settings) }
+}
 
 // The mark can't move once the saw is on it.
 pub fn World.choose(edit self, purity: Purity) {
@@ -138,8 +149,13 @@ pub fn World.discard_slab(edit self) {
 
 // ## Time passing
 
-// A slab stays until its piece has been shelved.
-pub fn World.step(edit self, settings: Settings) {
+// A slab stays until its piece has been shelved. The step that ends a melt gives a reading.
+pub fn World.step(edit self, settings: Settings) -> ignorable Reading? {
+  claim (result is not none) == (not old @furnace.slab.is_solid() and @furnace.slab.is_solid())
+  claim if result is some(reading) {
+    reading.is_true_of(@furnace) and reading.length(@purity) == (@mark?.millimeters() else 0)
+  }
+
   claim if old @is_done_with_slab() {
     @has_begun_loading()
   } else {
@@ -160,8 +176,8 @@ pub fn World.step(edit self, settings: Settings) {
   }
 
   @steps_in_phase = min(@steps_in_phase + 1, @phase.steps)
-  if @takes_rings() { @refine(settings) }
-  if @steps_in_phase < @phase.steps { return }
+  reading = if @takes_rings() { @refine(settings) } else { none }
+  if @steps_in_phase < @phase.steps { return reading }
 
   match @phase {
     :loading => @begin(:refining)
@@ -172,14 +188,24 @@ pub fn World.step(edit self, settings: Settings) {
     :sawing => @begin(:shelving)
     :shelving => @keep_piece()
   }
+
+  reading
 }
 
-fn World.refine(edit self, settings: Settings) {
+fn World.refine(edit self, settings: Settings) -> Reading? {
   proved require @takes_rings()
 
+  is_raw = @furnace.molten_steps == 0
   @rail.step(settings.speed)
   @furnace.step(@rail.rings, settings.band)
   @mark = longest_pure_piece(@furnace.slab.specks, @purity)
+  if @furnace.slab.is_solid() { return Reading(@furnace, try @melt.take()) }
+
+  var melt = @melt else Melt(settings, is_first: is_raw)
+  melt.note_settings(settings)
+  melt.note_rings(@rail)
+  @melt = melt
+  none
 }
 
 // The last ring has gone, and so has its glow.
@@ -212,5 +238,6 @@ fn World.load_slab(edit self) {
   @seed = @seed +% 1
   @rail = Rail()
   @furnace = Furnace(@seed)
+  @melt = none
   @mark = longest_pure_piece(@furnace.slab.specks, @purity)
 }

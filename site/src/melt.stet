@@ -1,0 +1,40 @@
+// What was done to a slab in one melt, which lasts from its first molten cell until it's all solid.
+import ./assay { millimeters_per_column }
+import ./cells { columns }
+import ./rail { Rail, Settings }
+
+// Where a slider stood all through a melt, in millimeters or in millimeters a second.
+pub type Dial = steady(Int) | mixed
+
+fn dial_at(cells: F32) -> Dial {
+  :steady((cells * F32(millimeters_per_column)).round().to_int() else panic("a setting is finite"))
+}
+
+// `most_rings` is the most that were on the slab at once, which leaves out any beyond its ends.
+pub type Melt {
+  pub readonly is_first: Bool,
+  pub readonly motor: Dial,
+  pub readonly band: Dial,
+  pub readonly is_by_hand: Bool = false,
+  pub readonly most_rings: Size = 0,
+}
+  // Putting a slider back, or letting go, doesn't undo what was done.
+  claim every method {
+    (@motor == old @motor or @motor == :mixed)
+      and (@band == old @band or @band == :mixed)
+      and (@is_by_hand or not old @is_by_hand)
+  }
+
+pub fn Melt.new(settings: Settings, is_first: Bool) -> Melt {
+  Melt { is_first, motor: dial_at(settings.speed), band: dial_at(settings.band) }
+}
+
+pub fn Melt.note_settings(edit self, settings: Settings) {
+  if @motor != dial_at(settings.speed) { @motor = :mixed }
+  if @band != dial_at(settings.band) { @band = :mixed }
+}
+
+pub fn Melt.note_rings(edit self, rail: Rail) {
+  if rail.held() is not none { @is_by_hand = true }
+  @most_rings = max(@most_rings, rail.rings.count(ring => 0 <= ring.x <= F32(columns)))
+}

@@ -1,17 +1,24 @@
 // What's measured of a slab at the moment that it turns all solid.
-import ./assay { Purity, longest_pure_piece, millimeters_per_column }
-import ./cells { columns }
+import ./assay { Purity, longest_pure_piece }
 import ./furnace { Furnace, Tenths }
 import ./impurity { Kind }
 import ./melt { Dial, Melt }
 import ./slab { Slab, Speck }
+import ./textbook { Coefficient, Slices, best_fit, columns_per_slice, slice_count }
 
-pub const slice_count = 12
-const columns_per_slice = columns / slice_count
-pub const millimeters_per_slice = columns_per_slice * millimeters_per_column
+// Why a reading has no k.
+pub table NoFit | reason: Str {
+  later_melt    | "this wasn't the slab's first melt"
+  by_hand       | "a ring was held"
+  many_rings    | "more than one ring swept the slab"
+  mixed_motor   | "the Motor changed"
+  mixed_band    | "the Band changed"
+  part_swept    | "the ring didn't sweep the whole slab"
+  few_specks    | "boron has too few specks"
+}
 
-// One impurity's count in each slice, from the left end.
-pub type Slices = List<u16> where it.size == slice_count
+// A k, and the Band in millimeters that it was found for, or else why there's none.
+pub type Fit = found(k: Coefficient, band: Int) | missing(NoFit)
 
 // The longest piece at each purity, in millimeters, or 0 if there's none.
 data Lengths { fair: Int, fine: Int, superb: Int }
@@ -26,6 +33,8 @@ pub type Reading {
   copper: Slices,
   gallium: Slices,
   boron: Slices,
+  copper_fit: Fit,
+  gallium_fit: Fit,
 }
   claim @copper.sum(count => Int(count)) == 2000
   claim @gallium.sum(count => Int(count)) == 1600
@@ -33,8 +42,12 @@ pub type Reading {
 
 pub fn Reading.new(furnace: Furnace, melt: Melt) -> Reading {
   claim result.is_true_of(furnace)
+  claim every kind: Kind {
+    (result.fit(kind) is :found(_, _)) == (kind != :boron and is_textbook_pass(furnace, melt))
+  }
 
   slab = furnace.slab
+  (copper, gallium) = (count_slices(slab, :copper), count_slices(slab, :gallium))
   Reading {
     passes: furnace.passes_in_tenths(),
     bench_time: furnace.bench_time(),
@@ -46,8 +59,10 @@ pub fn Reading.new(furnace: Furnace, melt: Melt) -> Reading {
       fine: longest(slab.specks, :fine),
       superb: longest(slab.specks, :superb),
     },
-    copper: count_slices(slab, :copper),
-    gallium: count_slices(slab, :gallium),
+    copper_fit: fit_of(copper, :copper, furnace, melt),
+    gallium_fit: fit_of(gallium, :gallium, furnace, melt),
+    copper,
+    gallium,
     boron: count_slices(slab, :boron),
   }
 }
@@ -68,6 +83,24 @@ pub fn Reading.slices(self, kind: Kind) -> Slices {
   }
 }
 
+pub fn Reading.fit(self, kind: Kind) -> Fit {
+  match kind {
+    :copper => @copper_fit
+    :gallium => @gallium_fit
+    :boron => :missing(:few_specks)
+  }
+}
+
+// Just one ring swept the whole of a raw slab, at one Band and one Motor speed, and not by hand.
+spec fn is_textbook_pass(furnace: Furnace, melt: Melt) -> Bool {
+  melt.is_first
+    and melt.most_rings <= 1
+    and melt.motor != :mixed
+    and melt.band != :mixed
+    and not melt.is_by_hand
+    and every count in furnace.freezes { count == 1 }
+}
+
 // A 20 mm slice is ten columns.
 pub spec fn Reading.is_true_of(self, furnace: Furnace) -> Bool {
   @passes == furnace.passes_in_tenths()
@@ -82,6 +115,19 @@ pub spec fn Reading.is_true_of(self, furnace: Furnace) -> Bool {
         )
       }
     }
+}
+
+fn fit_of(counts: Slices, kind: Kind, furnace: Furnace, melt: Melt) -> Fit {
+  if not melt.is_first { return :missing(:later_melt) }
+  if melt.is_by_hand { return :missing(:by_hand) }
+  if melt.most_rings > 1 { return :missing(:many_rings) }
+  if melt.motor == :mixed { return :missing(:mixed_motor) }
+  :steady(band) = melt.band else return :missing(:mixed_band)
+
+  // At steady settings a ring freezes a cell only once, so another must have come as it left.
+  if furnace.freezes.any(count => count > 1) { return :missing(:many_rings) }
+  if furnace.freezes.has(0) { return :missing(:part_swept) }
+  :found(best_fit(counts, kind, band), band)
 }
 
 fn longest(specks: [Speck], purity: Purity) -> Int {

@@ -1,4 +1,5 @@
 // What's measured of a slab at the moment that it turns all solid.
+import json { Json }
 import ./assay { Purity, longest_pure_piece }
 import ./furnace { Furnace, Tenths }
 import ./impurity { Kind }
@@ -39,6 +40,8 @@ pub type Reading {
   claim @copper.sum(count => Int(count)) == 2000
   claim @gallium.sum(count => Int(count)) == 1600
   claim @boron.sum(count => Int(count)) == 300
+
+pub Reading is Json
 
 pub fn Reading.new(furnace: Furnace, melt: Melt) -> Reading {
   claim result.is_true_of(furnace)

@@ -54,14 +54,20 @@ label.control { width: 9rem; }
 .entry[aria-pressed=true] { box-shadow: inset 0 0 0 1px var(--speck); }
 .entry small { color: #8fa1bd; }
 
+dialog.notebook { width: min(66rem, 100vw - 1rem); max-width: none; font-variant-numeric: tabular-nums; }
+.notebook h2, .notebook p { margin: 0; }
+.readings { max-height: 20rem; }
+
 /* On a phone the coach always has room for its longest sentence, so that the picture keeps still. */
 @media (max-width: 50rem) {
   main > header, main > footer { padding-inline: 0.75rem; }
   main > header { justify-content: space-between; column-gap: 0; }
   h1 { font-size: 1.2rem; }
-  .legend { width: 100%; justify-content: center; gap: 0; }
-  .tally { order: 1; display: flex; justify-content: center; align-items: baseline; gap: 0.75rem; width: 100%; }
-  .entry { width: 33%; padding-inline: 0.35rem; font-size: 0.8rem; }
+  .legend { display: contents; }
+  .open-notebook { order: 2; }
+  dialog.notebook { padding: 0.75rem; }
+  .tally { order: 1; display: flex; align-items: baseline; gap: 0.5rem; min-width: 12rem; font-size: 0.8rem; }
+  .entry { width: 33.3%; padding-inline: 0.35rem; font-size: 0.8rem; }
   .coach { min-height: 2lh; font-size: 0.85rem; }
   .controls { column-gap: 1rem; }
 }

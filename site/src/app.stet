@@ -7,6 +7,7 @@ import ./grip { Grip }
 import ./help { Help }
 import ./lab
 import ./legend { Legend }
+import ./notebook/panel { Panel }
 import ./seeds { RandomSeeds, Seeds }
 import ./stage { Stage }
 import ./world { World }
@@ -30,7 +31,7 @@ view Page() {
   live advice = if lab.pace == :paused { "Time is stopped." } else { coach.advice(lab.world) }
 
   <main class="dark" on.keydown={help.press(event)}>
-    <header><h1>"Sweeping a Crystal Clean"</h1><Help/><Legend/></header>
+    <header><h1>"Sweeping a Crystal Clean"</h1><Help/><Panel/><Legend/></header>
     <Stage/>
     <footer><p class="coach" role="status">{@advice}</p><Controls/></footer>
     <Tooltips/>

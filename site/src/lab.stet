@@ -3,6 +3,7 @@ import ./assay { Purity }
 import ./autopilot
 import ./grip { Grip, Hand }
 import ./impurity { Kind }
+import ./notebook/desk
 import ./rail { Settings }
 import ./seeds { Seeds }
 import ./world { World }
@@ -41,7 +42,7 @@ pub fn tick() {
   steps = if is_waiting and @pace == :normal { Pace.fast.rate } else { @pace.rate }
   for _ in 0..steps {
     if @is_automatic { autopilot.act(edit @world) }
-    @world.step(@settings)
+    if @world.step(@settings) is some(reading) { desk.write(reading, @is_automatic) }
   }
 }
 

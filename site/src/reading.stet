@@ -24,7 +24,9 @@ pub type Fit = found(k: Coefficient, band: Int) | missing(NoFit)
 // The longest piece at each purity, in millimeters, or 0 if there's none.
 data Lengths { fair: Int, fine: Int, superb: Int }
 
+// `is_first` says whether it's this slab's first.
 pub type Reading {
+  pub readonly is_first: Bool,
   pub readonly passes: Tenths,
   pub readonly bench_time: Tenths,
   pub readonly motor: Dial,
@@ -52,6 +54,7 @@ pub fn Reading.new(furnace: Furnace, melt: Melt) -> Reading {
   slab = furnace.slab
   (copper, gallium) = (count_slices(slab, :copper), count_slices(slab, :gallium))
   Reading {
+    is_first: melt.is_first,
     passes: furnace.passes_in_tenths(),
     bench_time: furnace.bench_time(),
     motor: melt.motor,

@@ -4,7 +4,8 @@ import ../reading { Reading }
 
 // The first six slices are those of the ticket's third case.
 const first_pass_json = """
-  \{"passes":1.0,"bench_time":22.1,"motor":\{"steady":12},"is_by_hand":false,"band":\{"steady":24},
+  \{"is_first":true,"passes":1.0,"bench_time":22.1,
+  "motor":\{"steady":12},"is_by_hand":false,"band":\{"steady":24},
   "lengths":\{"fair":96,"fine":8,"superb":0},
   "copper":[19,22,24,34,47,43,50,55,60,65,81,1500],
   "gallium":[42,42,66,55,70,78,85,90,95,100,107,770],
@@ -13,7 +14,8 @@ const first_pass_json = """
   """
 
 const by_hand_json = """
-  \{"passes":3.5,"bench_time":80.0,"motor":"mixed","is_by_hand":true,"band":"mixed",
+  \{"is_first":false,"passes":3.5,"bench_time":80.0,
+  "motor":"mixed","is_by_hand":true,"band":"mixed",
   "lengths":\{"fair":214,"fine":170,"superb":62},
   "copper":[0,0,1,0,2,3,5,9,20,60,400,1500],
   "gallium":[1,2,3,4,5,10,15,30,60,170,400,900],

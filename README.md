@@ -49,7 +49,7 @@ These must always hold:
 - Only what happens while some of the slab is molten counts toward "mixed" and "by hand", and it counts even while time is stopped. So a ring that's placed and let go before it melts anything is the motor's.
 - A ring that hasn't reached the slab when the melt ends doesn't cost that reading its k.
 - A slab's number is never given out again, even after Clear, or when its only reading was the autopilot's and found no room.
-- With three readings picked, the others can't be until one is unpicked. With none picked, or none of them left, the plot goes back to the newest.
+- Picking a fourth reading unpicks the first. With none picked, or none of them left, the plot goes back to the newest.
 
 ## What's proved
 

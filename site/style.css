@@ -56,18 +56,44 @@ label.control { width: 9rem; }
 
 dialog.notebook { width: min(66rem, 100vw - 1rem); max-width: none; font-variant-numeric: tabular-nums; }
 .notebook h2, .notebook p { margin: 0; }
-.readings { max-height: 20rem; }
+.notebook .segmented { align-self: start; }
+.readings { max-height: max(14rem, 100dvh - 35rem); }
+.plot { display: flex; flex-wrap: wrap; align-items: center; gap: 0.5rem 2rem; margin: 0; }
+.plot > svg { flex: 1 1 20rem; min-width: 0; max-width: 28rem; }
+.plot figcaption { flex: 1 1 18rem; }
+.plot path { fill: none; stroke: var(--series); stroke-width: 1.3; stroke-linejoin: round; }
+.plot .curve { stroke-dasharray: 5 4; }
+.plot text { font-size: 12px; fill: #a5b4cc; text-anchor: middle; dominant-baseline: central; }
+.plot .level { text-anchor: end; }
+.axes line { stroke: #ffffff1c; }
+.axes .edge { stroke: #8fa1bd; stroke-width: 1; }
+.series-0 { --series: #ffb066; }
+.series-1 { --series: #6cc6ff; }
+.series-2 { --series: #e9ddff; }
+.key { display: grid; gap: 0.75rem; margin: 0; padding: 0; font-size: 0.875rem; }
+.key li { display: grid; grid-template-columns: 2rem 1fr; align-items: center; gap: 0 0.5rem; margin: 0; }
+.key li > :not(svg) { grid-column: 2; }
+.key b { color: var(--series); }
 
 /* On a phone the coach always has room for its longest sentence, so that the picture keeps still. */
 @media (max-width: 50rem) {
   main > header, main > footer { padding-inline: 0.75rem; }
-  main > header { justify-content: space-between; column-gap: 0; }
+  main > header { position: relative; justify-content: space-between; column-gap: 0; }
   h1 { font-size: 1.2rem; }
-  .legend { display: contents; }
-  .open-notebook { order: 2; }
-  dialog.notebook { padding: 0.75rem; }
-  .tally { order: 1; display: flex; align-items: baseline; gap: 0.5rem; min-width: 12rem; font-size: 0.8rem; }
-  .entry { width: 33.3%; padding-inline: 0.35rem; font-size: 0.8rem; }
+  .legend { width: 100%; justify-content: center; gap: 0; }
+  .open-notebook { position: absolute; inset: auto 0.75rem 0.25rem auto; }
+  .tally { order: 1; display: flex; align-items: baseline; gap: 0.5rem; width: 100%; padding-block: 0.4rem; font-size: 0.8rem; }
+  .entry { width: 33%; padding-inline: 0.35rem; font-size: 0.8rem; }
   .coach { min-height: 2lh; font-size: 0.85rem; }
   .controls { column-gap: 1rem; }
+  dialog.notebook { padding: 0.75rem; }
+  .plot text { font-size: 14px; }
+
+  /* The table's rows are cards here, and their figures go side by side to keep them short. */
+  .readings { max-height: 60dvh; }
+  .readings tbody tr:has(input) { display: grid; grid-template-columns: repeat(auto-fill, minmax(4rem, 1fr)); gap: 0.1rem 0.25rem; }
+  .readings tr::before, .readings tr::after { content: none; }
+  .readings td:has(input), .readings td:has(input) ~ td { display: block; padding: 0; }
+  .readings td::before { display: block; position: static; float: none; margin: 0; width: auto; font-size: 0.75rem; }
+  .readings td:is(:first-child, :last-child) { grid-column: 1 / -1; }
 }

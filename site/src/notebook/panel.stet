@@ -1,8 +1,10 @@
 // The notebook's button, and the dialog that it opens. The bench runs on behind that.
 import icons { Icon }
 import widgets/dialog { Dialog }
+import ../impurity { Kind }
 import ./desk
 import ./listing { Listing }
+import ./plot { Plot }
 
 pub view Panel() {
   var is_open = false
@@ -20,10 +22,24 @@ pub view Panel() {
         if desk.is_unreadable {
           <p class="alert warning">"The notebook that this browser kept can't be read."</p>
         }
-        if desk.entries.is_empty() { <HowToStart/> } else { <Listing/> }
+        if desk.entries.is_empty() {
+          <HowToStart/>
+        } else {
+          <ImpurityChoice/>
+          <Plot entries={desk.picked.plotted(desk.entries)} kind={desk.impurity}/>
+          <Listing/>
+        }
       </div>
     </Dialog>
   }
+}
+
+view ImpurityChoice() {
+  <div class="segmented" role="group" aria-label="Impurity to plot">
+    for kind in Kind.all {
+      <button aria-pressed={kind == desk.impurity} on.click={desk.show(kind)}>{kind.title}</button>
+    }
+  </div>
 }
 
 view HowToStart() {

@@ -63,9 +63,9 @@ test "a notebook that can't be read is owned up to" {
 
 test "the notebook lists each reading's figures, newest first" {
   expect rows(open_with(three_readings())).map(cells => cells.join("|")) == [
-    "Slab 2|1.0|22.1 s|12 mm/s|24 mm|96 mm|8 mm|0 mm|Copper 0.06, gallium 0.17|Autopilot",
-    "Slab 1|3.5|80.0 s|by hand|mixed|214 mm|170 mm|62 mm|No k: this wasn't the slab's first melt|Me",
-    "Slab 1|1.0|22.1 s|12 mm/s|24 mm|96 mm|8 mm|0 mm|Copper 0.06, gallium 0.17|Me",
+    "Slab 2|1.0|22.1 s|12 mm/s|24 mm|96 mm|8 mm|0 mm|Autopilot|Copper 0.06, gallium 0.17",
+    "Slab 1|3.5|80.0 s|by hand|mixed|214 mm|170 mm|62 mm|Me|No k: this wasn't the slab's first melt",
+    "Slab 1|1.0|22.1 s|12 mm/s|24 mm|96 mm|8 mm|0 mm|Me|Copper 0.06, gallium 0.17",
   ]
 }
 
@@ -80,8 +80,8 @@ test "two rings sent in turn give two readings, which outlast a reload as the nu
   tab.click("Notebook")
   wait(7s)
   [first] = rows(tab) else panic("there should be one reading")
-  expect first[..5] == ["Slab 1", "1.0", "22.1 s", "12 mm/s", "24 mm"] and first[9] == "Me"
-  expect first[8].starts_with("Copper 0.0")
+  expect first[..5] == ["Slab 1", "1.0", "22.1 s", "12 mm/s", "24 mm"] and first[8] == "Me"
+  expect first[9].starts_with("Copper 0.0")
   tab.click("Close")
   for index, purity in Purity.all {
     tab.click(purity.title)
@@ -99,7 +99,7 @@ test "two rings sent in turn give two readings, which outlast a reload as the nu
   wait(4s)
   both = read_notebook(tab)
   expect both.size == 2 and both[1] == first
-  expect both[0][..3] == ["Slab 1", "2.0", "44.3 s"] and both[0][8].starts_with("No k")
+  expect both[0][..3] == ["Slab 1", "2.0", "44.3 s"] and both[0][9].starts_with("No k")
 
   tab.reload()
   expect read_notebook(tab) == both
@@ -118,7 +118,7 @@ test "a Band that's moved and put back reads mixed, and a discarded melt writes 
   tab.type("Band", "12")
   wait(3500ms)
   [mixed] = read_notebook(tab) else panic("there should be one reading")
-  expect mixed[3..5] == ["12 mm/s", "mixed"] and mixed[8] == "No k: the Band changed"
+  expect mixed[3..5] == ["12 mm/s", "mixed"] and mixed[9] == "No k: the Band changed"
 
   tab.click("Send a ring")
   wait(3s)
@@ -130,7 +130,7 @@ test "a Band that's moved and put back reads mixed, and a discarded melt writes 
   tab.click("Send a ring")
   wait(4500ms)
   [newest, _] = read_notebook(tab) else panic("there should be two readings")
-  expect newest[0] == "Slab 2" and newest[3] == "18 mm/s" and newest[8].starts_with("Copper 0.")
+  expect newest[0] == "Slab 2" and newest[3] == "18 mm/s" and newest[9].starts_with("Copper 0.")
 }
 
 test "a ring that's held in the middle for a second reads half a pass, by hand" {
@@ -142,7 +142,7 @@ test "a ring that's held in the middle for a second reads half a pass, by hand" 
   wait(3500ms)
   [held] = read_notebook(viewer.tab) else panic("there should be one reading")
   expect viewer.text(".passes") == "0.5 passes" and held[1] == "0.5"
-  expect held[3..5] == ["by hand", "24 mm"] and held[8] == "No k: a ring was held"
+  expect held[3..5] == ["by hand", "24 mm"] and held[9] == "No k: a ring was held"
 }
 
 test "the autopilot writes one reading by the time that it saws, with its piece's length" {
@@ -153,10 +153,134 @@ test "the autopilot writes one reading by the time that it saws, with its piece'
   expect becomes_true(5s, () => viewer.text(".kept b") != "")
   [row] = read_notebook(viewer.tab) else panic("there should be one reading")
   expect row[..3] == ["Slab 1", "10.0", "76.7 s"] and row[6] == viewer.text(".kept b")
-  expect row[8..] == ["No k: more than one ring swept the slab", "Autopilot"]
+  expect row[8..] == ["Autopilot", "No k: more than one ring swept the slab"]
 
   viewer.tab.reload()
   wait(100ms)
   expect read_notebook(viewer.tab) == [row]
   expect viewer.tab.is_visible("The pieces that you keep go on this shelf")
+}
+
+fn key_of(tab: BrowserTab) -> List<Text> { tab.texts(css(".key b, .key span")) }
+
+// The middles of the targets, across or down the page.
+fn xs(tab: BrowserTab, selector: Str) -> List<F64> {
+  tab.bounding_boxes(css(selector)).map(box => box.x + box.width / 2.0)
+}
+
+fn ys(tab: BrowserTab, selector: Str) -> List<F64> {
+  tab.bounding_boxes(css(selector)).map(box => box.y + box.height / 2.0)
+}
+
+// These two read a place off the plot as a student would, by the labels on its axes.
+fn millimeters_at(tab: BrowserTab, x: F64) -> F64 {
+  ticks = xs(tab, ".distance")
+  240.0 * (x - ticks[0]) / (ticks[6] - ticks[0])
+}
+
+fn decades_at(tab: BrowserTab, y: F64) -> F64 {
+  ticks = ys(tab, ".level")
+  -2.0 + 3.0 * (y - ticks[0]) / (ticks[3] - ticks[0])
+}
+
+test "the newest reading is plotted on labeled axes, with a dashed curve that stops a band short" {
+  set_time_limit(2m)
+  tab = open_with(three_readings(), width: 1100)
+  expect key_of(tab)
+    == ["Slab 2, 1.0 passes, Motor 12 mm/s, Band 24 mm", "The textbook's curve for k = 0.06"]
+  expect tab.texts(css(".key small"))
+    == ["In each 20 mm: 19, 22, 24, 34, 47, 43, 50, 55, 60, 65, 81, 1500"]
+  expect tab.texts(css(".level")) == ["0.01", "0.1", "1", "10", "0"]
+  expect tab.texts(css(".distance")) == ["0", "40", "80", "120", "160", "200", "240"]
+
+  (across, down) = (xs(tab, ".point"), ys(tab, ".point"))
+  for (slice, mm, ratio) in [(0, 10.0, 0.114), (5, 110.0, 0.258), (11, 230.0, 9.0)] {
+    expect millimeters_at(tab, across[slice]).is_near(mm, 1.0)
+    expect decades_at(tab, down[slice]).is_near(ratio.log10(), 0.02)
+  }
+
+  // It rises from k to 1 − 0.94·exp(−0.54).
+  box = tab.bounding_box(css(".plot > svg .curve"))
+  expect millimeters_at(tab, box.x).is_near(0.0, 1.0)
+  expect millimeters_at(tab, box.x + box.width).is_near(216.0, 1.0)
+  expect decades_at(tab, box.y + box.height).is_near(0.06.log10(), 0.02)
+  expect decades_at(tab, box.y).is_near(0.452.log10(), 0.02)
+}
+
+test "a count of zero is in a row of its own, below the scale, and the line doesn't go there" {
+  set_time_limit(2m)
+  tab = open_with(three_readings(), width: 1100)
+  tab.click("Plot Slab 1 at 80.0 s")
+  (zero, down) = (ys(tab, ".level")[4], ys(tab, ".point"))
+  expect down.map(y => y.is_near(zero, 1.0)) == [true, true, false, true][..] + [false; 8]
+  expect decades_at(tab, down[2]).is_near(0.006.log10(), 0.02) and down[2] < zero - 20.0
+
+  line = tab.bounding_box(css(".profile"))
+  expect line.y + line.height < zero - 20.0 and tab.count(css(".curve")) == 0
+}
+
+test "the keyboard picks an impurity and three readings, and works no shortcut of the bench's" {
+  set_time_limit(2m)
+  var book = three_readings()
+  _ = book.write(first_pass(), none, is_automatic: false)
+  tab = open_with(book, width: each(320, 1100))
+  tab_to(tab, "Gallium")
+  tab.press("enter")
+  for label in ["3 at 22.1", "2 at 22.1", "1 at 80.0", "1 at 22.1"] {
+    tab_to(tab, "Plot Slab {label} s")
+    tab.press("space")
+  }
+
+  expect not tab.is_checked("Plot Slab 3 at 22.1 s") and tab.is_checked("Plot Slab 2 at 22.1 s")
+  expect key_of(tab) == [
+    "Slab 2, 1.0 passes, Motor 12 mm/s, Band 24 mm",
+    "The textbook's curve for k = 0.17",
+    "Slab 1, 3.5 passes, Motor by hand, Band mixed",
+    "No k: this wasn't the slab's first melt",
+    "Slab 1, 1.0 passes, Motor 12 mm/s, Band 24 mm",
+    "The textbook's curve for k = 0.17",
+  ]
+  expect tab.count(css(".profile")) == 3 and tab.count(css(".plot > svg .curve")) == 2
+  expect not tab.overflows_horizontally(css("dialog"))
+    and not tab.overflows_horizontally(css(".readings"))
+
+  tab_to(tab, "Boron")
+  tab.press("enter")
+  expect tab.texts(css(".key span")) == List.filled(3, "No k: boron has too few specks")
+  expect tab.count(css(".profile")) == 3 and tab.count(css(".curve")) == 0
+
+  for key in ["n", "r", "s", "p", "escape"] { tab.press(key) }
+  expect tab.is_focused("Notebook") and tab.texts(css(".coach"))[0].starts_with("Press on the slab")
+}
+
+fn tab_to(tab: BrowserTab, target: Str) {
+  for _ in 0..20 {
+    if tab.is_focused(target) { return }
+    tab.press("tab")
+  }
+
+  panic("Tab never reached {target}")
+}
+
+test "three slabs swept at three speeds plot as three profiles, whose curves end at 216 mm" {
+  set_time_limit(10m)
+  viewer = at_a_new_slab()
+  tab = viewer.tab
+  for (motor, time) in [("2", 19s), ("9", 5s), ("14", 3s)] {
+    tab.type("Motor", motor)
+    tab.click("Send a ring")
+    wait(time)
+    tab.click("New slab")
+    wait(500ms)
+  }
+
+  tab.click("Notebook")
+  for label in ["Slab 1 at 66.5 s", "Slab 2 at 14.7 s", "Slab 3 at 9.4 s"] {
+    tab.click("Plot {label}")
+  }
+
+  expect tab.count(css(".profile")) == 3
+  expect tab.bounding_boxes(css(".plot > svg .curve"))
+      .map(box => millimeters_at(tab, box.x + box.width).is_near(216.0, 1.0))
+    == [true; 3]
 }

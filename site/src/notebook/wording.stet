@@ -17,7 +17,7 @@ fn dial(setting: Dial, unit: Str) -> Text {
 
 pub fn fit(outcome: Fit) -> Text {
   match outcome {
-    :found(k, _) => "k = {k}"
+    :found(k, _) => "The textbook's curve for k = {k}"
     :missing(why) => "No k: {why.reason}"
   }
 }

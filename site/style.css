@@ -55,7 +55,8 @@ label.control { width: 9rem; }
 .entry small { color: #8fa1bd; }
 
 dialog.notebook { width: min(66rem, 100vw - 1rem); max-width: none; font-variant-numeric: tabular-nums; }
-.notebook h2, .notebook p { margin: 0; }
+.notebook p { margin: 0; }
+.notebook h2 { flex: 1; margin: 0; white-space: nowrap; }
 .notebook .segmented { align-self: start; }
 .readings { max-height: max(14rem, 100dvh - 35rem); }
 .plot { display: flex; flex-wrap: wrap; align-items: center; gap: 0.5rem 2rem; margin: 0; }
@@ -87,6 +88,7 @@ dialog.notebook { width: min(66rem, 100vw - 1rem); max-width: none; font-variant
   .coach { min-height: 2lh; font-size: 0.85rem; }
   .controls { column-gap: 1rem; }
   dialog.notebook { padding: 0.75rem; }
+  .notebook .row { justify-content: end; }
   .plot text { font-size: 14px; }
 
   /* The table's rows are cards here, and their figures go side by side to keep them short. */

@@ -1,4 +1,5 @@
 // The page.
+import widgets/dialog { ConfirmDialog }
 import widgets/tooltips { Tooltips }
 import ./autopilot
 import ./coach
@@ -7,6 +8,8 @@ import ./grip { Grip }
 import ./help { Help }
 import ./lab
 import ./legend { Legend }
+import ./notebook/desk
+import ./notebook/notebook { Notebook }
 import ./notebook/panel { Panel }
 import ./seeds { RandomSeeds, Seeds }
 import ./stage { Stage }
@@ -27,6 +30,12 @@ claim never uses World.grab except [Grip.grab]
 claim never uses World.pull except [Grip.pull, Grip.steer]
 claim never uses World.let_go except [Grip.let_go]
 
+// Only time passing writes a reading, and the notebook is only cleared after a yes.
+claim never uses desk.write except [lab.tick]
+claim never uses Notebook.write except [desk.write]
+claim never uses Notebook.clear except [desk.clear]
+claim before desk.clear() { dialog.confirm returned true }
+
 view Page() {
   live advice = if lab.pace == :paused { "Time is stopped." } else { coach.advice(lab.world) }
 
@@ -34,6 +43,7 @@ view Page() {
     <header><h1>"Sweeping a Crystal Clean"</h1><Help/><Panel/><Legend/></header>
     <Stage/>
     <footer><p class="coach" role="status">{@advice}</p><Controls/></footer>
+    <ConfirmDialog/>
     <Tooltips/>
   </main>
 }

@@ -5,11 +5,13 @@ import ../reading { Reading }
 import ./notebook { Notebook }
 import ./picks { Picks }
 
-live saved = storage.slot("notebook", Notebook())
+// The usual notice of a failed save would cover the bench's buttons after every melt.
+live saved = storage.slot("notebook", Notebook(), shows_notice: false)
 
 // The oldest is first.
 pub live entries = @saved.value.entries
 pub live is_unreadable = @saved.is_unreadable
+pub live is_unsaved = @saved.has_failed
 
 pub var impurity = Kind.copper
 pub var picked = Picks()
@@ -24,3 +26,4 @@ pub fn write(reading: Reading, is_automatic: Bool) {
 
 pub fn show(kind: Kind) { @impurity = kind }
 pub fn toggle_pick(id: Int) { @picked.toggle(id, @entries) }
+pub fn clear() { @saved.change(book => book.clear()) }

@@ -56,7 +56,15 @@ fn row_of(entry: Entry) -> Row {
 
 pub view Listing() {
   live rows = desk.entries.reversed().map(row_of)
-  live columns = headings.map(((field, label, width)) => data_table.column(field, label, sortable: false, width: width, cell_class: "wrap"))
+  live columns = headings.map(
+    ((field, label, width)) => data_table.column(
+      field,
+      label,
+      sortable: false,
+      width: width,
+      cell_class: "wrap",
+    )
+  )
   live table = data_table.table(@rows, row => "{row.id}", @columns, is_paged: false)
 
   <p class="muted">

@@ -1,10 +1,26 @@
 // The notebook's button, and the dialog that it opens. The bench runs on behind that.
+import browser
 import icons { Icon }
 import widgets/dialog { Dialog }
 import ../impurity { Kind }
 import ./desk
 import ./listing { Listing }
 import ./plot { Plot }
+import ./spreadsheet
+
+fn download() {
+  Files.download(File([spreadsheet.to_csv(desk.entries)], "notebook.csv"))
+}
+
+action ask_to_clear() {
+  skip if running
+
+  detail = "Every reading will be lost. Download them first if you want to keep them."
+  if await dialog.confirm("Clear the notebook?", detail, accept: "Clear it", is_destructive: true) {
+    desk.clear()
+    Window.focus("close-notebook")
+  }
+}
 
 pub view Panel() {
   var is_open = false
@@ -17,8 +33,19 @@ pub view Panel() {
       <div class="stack">
         <div class="row">
           <h2>"Lab notebook"</h2>
-          <button class="end" autofocus on.click={@is_open = false}>"Close"</button>
+          if not desk.entries.is_empty() {
+            <button class="ghost" on.click={download()}>
+              <Icon name={icons.download}/>"Download"
+            </button>
+            <button class="ghost" on.click={ask_to_clear()}>"Clear"</button>
+          }
+          <button id="close-notebook" autofocus on.click={@is_open = false}>"Close"</button>
         </div>
+        if desk.is_unsaved {
+          <p class="alert warning">
+            "This browser won't save the notebook. Download it to keep it."
+          </p>
+        }
         if desk.is_unreadable {
           <p class="alert warning">"The notebook that this browser kept can't be read."</p>
         }

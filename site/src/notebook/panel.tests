@@ -51,14 +51,15 @@ test "an empty notebook says how to measure k" {
   tab = open_tab("/")
   tab.click("Notebook")
   expect tab.has_text(css(".how-to"), "To measure k, turn the autopilot off and press New slab.")
-  expect tab.count(css(".alert", text: "The notebook that this browser kept can't be read.")) == 0
+  expect tab.count(css(".notebook .alert")) == 0
 }
 
 test "a notebook that can't be read is owned up to" {
   tab = open_tab("/")
   tab.store(:local, "notebook", "[1, 2")
   tab.click("Notebook")
-  expect tab.count(css(".alert", text: "The notebook that this browser kept can't be read.")) == 1
+  expect tab.texts(css(".notebook .alert"))
+    == ["The notebook that this browser kept can't be read."]
 }
 
 test "the notebook lists each reading's figures, newest first" {
@@ -103,6 +104,8 @@ test "two rings sent in turn give two readings, which outlast a reload as the nu
 
   tab.reload()
   expect read_notebook(tab) == both
+  for label in ["Notebook", "Download", "Close"] { tab.click(label) }
+  expect tab.downloads().map(file => file.text().lines().size) == [7]
   for label in ["Autopilot", "4×"] { tab.click(label) }
   wait(6s)
   expect read_notebook(tab).map(cells => cells[0]) == ["Slab 2", "Slab 1", "Slab 1"]
@@ -283,4 +286,95 @@ test "three slabs swept at three speeds plot as three profiles, whose curves end
   expect tab.bounding_boxes(css(".plot > svg .curve"))
       .map(box => millimeters_at(tab, box.x + box.width).is_near(216.0, 1.0))
     == [true; 3]
+}
+
+test "Download has a header, and a row for each reading and impurity, oldest first" {
+  tab = open_with(three_readings())
+  tab.click("Download")
+  [file] = tab.downloads() else panic("there should be one file")
+  lines = file.text().lines()
+  expect file.name == "notebook.csv" and lines.size == 10
+  expect lines[0].starts_with(
+    "Slab,Passes,Bench time (s),Motor (mm/s),Band (mm),Longest at 99.9% (mm),Longest at 99.97% (mm),"
+      + "Longest at 99.99% (mm),Autopilot,Impurity,k,Why no k,Count 0-20 mm,Count 20-40 mm,"
+  )
+  expect lines[0].ends_with(",Count 220-240 mm")
+    and lines.all(line => line.split(',').list().size == 24)
+  expect lines[1..5] == [
+    "1,1.0,22.1,12,24,96,8,0,off,Copper,0.06,,19,22,24,34,47,43,50,55,60,65,81,1500",
+    "1,1.0,22.1,12,24,96,8,0,off,Gallium,0.17,,42,42,66,55,70,78,85,90,95,100,107,770",
+    "1,1.0,22.1,12,24,96,8,0,off,Boron,,boron has too few specks,45,30,25,25,25,25,25,25,25,25,25,0",
+    "1,3.5,80.0,by hand,mixed,214,170,62,off,Copper,,this wasn't the slab's first melt,0,0,1,0,2,3,5,9,20,60,400,1500",
+  ]
+  expect lines[9].starts_with("2,1.0,22.1,12,24,96,8,0,on,Boron,")
+}
+
+test "Clear asks first, and nothing is lost unless the answer is yes" {
+  set_time_limit(2m)
+  tab = open_with(three_readings())
+  before = tab.stored(:local, "notebook")
+  tab.click("Clear")
+  if each(true, false) { tab.click("Cancel") } else { tab.press("escape") }
+  expect rows(tab).size == 3
+    and tab.stored(:local, "notebook") == before
+    and tab.is_focused("Clear")
+
+  tab.click("Clear")
+  tab.click("Clear it")
+  expect tab.count(css(".how-to")) == 1 and tab.is_focused("Close")
+  tab.reload()
+  expect read_notebook(tab) == []
+}
+
+test "a full notebook fits a phone, and the keyboard reaches its oldest reading" {
+  set_time_limit(5m)
+  var book = Notebook()
+  for _ in 0..100 { _ = book.write(first_pass(), none, is_automatic: false) }
+  tab = open_with(book, width: 320)
+  expect not tab.overflows_horizontally(css("dialog"))
+  tab.click("Download")
+  expect tab.downloads()[0].text().lines().size == 301
+
+  tab_to(tab, "Plot Slab 100 at 22.1 s")
+  for _ in 0..99 {
+    tab.press("tab")
+    wait(50ms)
+  }
+
+  tab.press("space")
+  expect key_of(tab)[0].starts_with("Slab 1,")
+}
+
+// Sends a ring along each of these benches at the same moment, and lets them finish.
+fn sweep_fast(viewers: [Viewer]) {
+  for viewer in viewers {
+    viewer.tab.type("Motor", "14")
+    viewer.tab.press("r")
+  }
+
+  wait(3s)
+}
+
+fn slabs_and_passes(viewer: Viewer) -> List<Text> {
+  read_notebook(viewer.tab).map(cells => "{cells[0]}: {cells[1]}")
+}
+
+test "two tabs that sweep at once share the notebook, and their slabs get different numbers" {
+  set_time_limit(10m)
+  (one, other) = (at_a_new_slab(), at_a_new_slab())
+  for _ in 0..2 { sweep_fast([one, other]) }
+  expect slabs_and_passes(one) == slabs_and_passes(other)
+  expect slabs_and_passes(one).sorted()
+    == ["Slab 1: 1.0", "Slab 1: 2.0", "Slab 2: 1.0", "Slab 2: 2.0"]
+}
+
+test "with no room to save, the notebook says so, and the readings can still be read" {
+  set_time_limit(10m)
+  viewer = at_a_new_slab()
+  viewer.tab.set_storage_full(true)
+  for _ in 0..2 { sweep_fast([viewer]) }
+  expect slabs_and_passes(viewer) == ["Slab 1: 2.0", "Slab 1: 1.0"]
+  viewer.tab.click("Notebook")
+  expect viewer.text(".notebook .alert")
+    == "This browser won't save the notebook. Download it to keep it."
 }

@@ -404,3 +404,10 @@ test "the header gives the passes and the bench time, which goes by the world's 
   viewer.tab.click("New slab")
   expect viewer.text(".tally > *") == "0.0 passes | 0.0 s bench time"
 }
+
+test "the help explains k, and sets a challenge against the clock" {
+  tab = open_tab("/")
+  tab.click("How it works")
+  expect tab.has_text(css("dialog"), "The segregation coefficient k is")
+  expect tab.has_text(css("dialog"), "160 mm at 99.99% within 60 seconds of bench time")
+}

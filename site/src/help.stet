@@ -46,8 +46,19 @@ pub view Help() {
         </p>
         <p>
           "Each speck stands for one atom in 10,000 of a 2 mm slice, so a raw slab is about 99.7% "
-          "pure. The marked piece is the longest one that, taken as a whole, meets the purity you chose. "
-          "Can you keep 160 mm at 99.99%?"
+          "pure. The marked piece is the longest one that, taken as a whole, meets the purity you chose."
+        </p>
+        <p>
+          "The segregation coefficient k is an impurity's concentration in the crystal that has just "
+          "frozen, over that in the melt beside it. The smaller it is, the more a pass carries away, "
+          "and hurrying pushes it toward 1. After one pass, the textbook gives "
+          "C/C₀ = 1 − (1 − k)·exp(−k·x/l), where C₀ is the raw slab's concentration, x the distance "
+          "from the left end and l the Band. Send one ring over a new slab, with the autopilot off, "
+          "and the notebook finds the k that best fits its left half."
+        </p>
+        <p>
+          "Bench time counts while any of the slab is molten. "
+          "Can you keep 160 mm at 99.99% within 60 seconds of bench time?"
         </p>
         <p>
           "To guide a ring by the keyboard, Tab to the picture. The arrow keys choose a place, and "

@@ -129,7 +129,20 @@ test "a discarded slab takes its rings with it, and leaves nothing on the shelf"
   expect world.rail.rings.is_empty() and world.shelf.recent.is_empty()
 }
 
-test "the help's challenge can be met, by many narrow bands" {
+test "the help's challenge can be met, by many rings at the fastest green speed" {
+  set_time_limit(3m)
+  var world = World(1)
+  world.choose(:superb)
+  world.discard_slab()
+  while world.rail.started < 15 or not world.is_still() {
+    if world.rail.started < 15 and world.rail.head_start() > 24 { world.send_ring() }
+    world.step(Settings { speed: 9, band: 10 })
+  }
+
+  expect (world.mark?.millimeters() else 0) >= 160 and world.furnace.bench_time() < 60.0
+}
+
+test "given time, many narrow bands leave 160 mm at 99.99% too" {
   set_time_limit(3m)
   var world = World(1)
   world.choose(:superb)

@@ -411,3 +411,18 @@ test "the help explains k, and sets a challenge against the clock" {
   expect tab.has_text(css("dialog"), "The segregation coefficient k is")
   expect tab.has_text(css("dialog"), "160 mm at 99.99% within 60 seconds of bench time")
 }
+
+test "Send a ring keeps the focus while there's no room, and sends nothing until there is" {
+  set_time_limit(5m)
+  viewer = Viewer()
+  viewer.tab.click("Autopilot")
+  viewer.tab.focus("Send a ring")
+  for _ in 0..2 {
+    viewer.tab.press("enter")
+    wait(500ms)
+    viewer.tab.press("enter")
+    expect viewer.tab.is_disabled("Send a ring") and viewer.tab.is_focused("Send a ring")
+    wait(1400ms)
+    expect viewer.tab.is_enabled("Send a ring") and viewer.tab.is_focused("Send a ring")
+  }
+}

@@ -97,7 +97,8 @@ view Actions() {
       />
       "Autopilot"
     </label>
-    <button disabled={not @can_send} on.click={lab.send_ring()}>
+    // A button that's really disabled loses the focus, and this one is after every press.
+    <button aria-disabled={not @can_send} on.click={lab.send_ring()}>
       <Icon name={icons.flame}/>"Send a ring"
     </button>
     <button class="primary" disabled={not @can_saw} on.click={lab.saw()}>

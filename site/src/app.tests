@@ -133,7 +133,7 @@ test "in the middle of a pass, the mark and the legend give just the piece for e
     with Seeds = TwinSeeds {} {
   set_time_limit(5m)
   viewer = Viewer()
-  expect viewer.text(".entry small") == "0 in the piece | 0 in the piece | 0 in the piece"
+  expect viewer.text(".entry small") == "no piece yet | no piece yet | no piece yet"
   viewer.tab.click("4×")
   wait(8s)
   viewer.tab.click("Pause")

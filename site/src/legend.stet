@@ -24,6 +24,7 @@ pub view Legend() {
 view Entry(kind: Kind) {
   live total = lab.world.furnace.slab.specks.count(speck => speck.kind == kind)
   live marked = lab.world.count_marked(kind)
+  live has_mark = lab.world.mark is not none
 
   <button
     class="plain entry {kind.name}"
@@ -32,6 +33,8 @@ view Entry(kind: Kind) {
     on.click={lab.toggle_spotlight(kind)}
   >
     <b>"{kind.title} {@total.with_commas()}"</b>
-    <small>"{@marked.with_commas()} in the piece"</small>
+    <small>
+      if @has_mark { "{@marked.with_commas()} in the piece" } else { "no piece yet" }
+    </small>
   </button>
 }

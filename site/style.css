@@ -26,6 +26,8 @@ h1 { margin: 0; font: 400 1.5rem/1.2 Georgia, serif; color: #dcecff; white-space
 .labels .unmet { font-weight: 400; color: inherit; background: none; }
 .labels .limit, .labels b { color: #d9f3ff; }
 .labels .caption, .labels .kept { translate: -50% 0; }
+.labels .count { translate: 0 -50%; }
+.labels .count::before { content: ""; position: absolute; top: 50%; right: calc(100% + 0.5 * var(--cell)); width: calc(121.5 * var(--cell)); border-top: 1px solid #8fa1bd40; }
 .labels .keys { display: none; color: #ffd9b0; }
 .labels .hint { padding: 0.1em 0.7em; border-radius: 1em; font-size: 1.15em; background: #0b0f1a; }
 .labels .aim { font-size: 1.5em; }

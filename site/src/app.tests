@@ -426,3 +426,15 @@ test "Send a ring keeps the focus while there's no room, and sends nothing until
     expect viewer.tab.is_enabled("Send a ring") and viewer.tab.is_focused("Send a ring")
   }
 }
+
+test "the chart's scale puts a raw slab's bars between 10 and 100, and the 99.9% line at 10" {
+  set_time_limit(5m)
+  viewer = Viewer()
+  viewer.tab.click("99.9%")
+  viewer.look_after(200ms)
+  expect viewer.text(".count") == "0 | 10 | 100" and viewer.text(".end-mark") == "0 mm | 240 mm"
+  [zero, ten, hundred] = viewer.levels_of(".count") else panic("there should be three labels")
+  expect viewer.levels_of(".limit")[0].is_near(ten, 0.25) and zero.is_near(48.0, 0.25)
+  expect viewer.across(60.0, 110.0, ten - 1.0).any(is_green)
+  expect viewer.across(60.0, 110.0, hundred + 0.7).all(is_dark)
+}

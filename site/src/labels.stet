@@ -1,5 +1,7 @@
 // The words that are laid over the picture.
 import shading { vec2 }
+import ./assay { millimeters_per_column }
+import ./cells { columns }
 import ./lab
 import ./picture/chart
 import ./picture/gems
@@ -27,11 +29,23 @@ pub view Labels() {
       </Label>
     }
     <Label class="limit" x={-6} y={chart.level_of(F32(@purity.limit))}>{@purity.title}</Label>
-    <Label class="caption" x={slab_size.x / 2} y={chart_floor + 0.9}>
-      "Specks along the slab, on a log scale"
-    </Label>
+    <ChartScale/>
     <ShelfLabels/>
   </div>
+}
+
+view ChartScale() {
+  for count in [0, 10, 100] {
+    <Label class="count" x={slab_size.x + 2} y={chart.level_of(F32(count))}>"{count}"</Label>
+  }
+  for cut in [0, columns] {
+    <Label class="caption end-mark" x={F32(cut)} y={chart_floor + 0.9}>
+      "{cut * millimeters_per_column} mm"
+    </Label>
+  }
+  <Label class="caption" x={slab_size.x / 2} y={chart_floor + 0.9}>
+    "Specks in each {millimeters_per_column} mm, on a log scale"
+  </Label>
 }
 
 view ShelfLabels() {

@@ -69,6 +69,12 @@ pub fn Viewer.place_of(self, selector: Str) -> F64 {
   (box.x + box.width / 2.0 - @left) / @scale
 }
 
+// How far down the scene each of these labels is centered.
+pub fn Viewer.levels_of(self, selector: Str) -> List<F64> {
+  top = @tab.bounding_box(css("canvas")).y + @top
+  @tab.bounding_boxes(css(selector)).map(box => (box.y + box.height / 2.0 - top) / @scale)
+}
+
 // Specks are scattered over the melt, so this goes by a good share of the pixels.
 pub fn Viewer.sees_melt(self, x: F64) -> Bool {
   colors = @down(x, 3.0, 8.0)

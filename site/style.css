@@ -26,7 +26,10 @@ h1 { margin: 0; font: 400 1.5rem/1.2 Georgia, serif; color: #dcecff; white-space
 .labels .unmet { font-weight: 400; color: inherit; background: none; }
 .labels .limit, .labels b { color: #d9f3ff; }
 .labels .caption, .labels .kept { translate: -50% 0; }
-.labels .count { translate: 0 -50%; }
+.labels .limit { translate: -100% -50%; }
+.labels .end-mark { translate: 0; }
+.labels .end-mark + .end-mark { translate: -100% 0; }
+.labels .count { translate: 0 -50%; line-height: 1; }
 .labels .count::before { content: ""; position: absolute; top: 50%; right: calc(100% + 0.5 * var(--cell)); width: calc(121.5 * var(--cell)); border-top: 1px solid #8fa1bd40; }
 .labels .keys { display: none; color: #ffd9b0; }
 .labels .hint { padding: 0.1em 0.7em; border-radius: 1em; font-size: 1.15em; background: #0b0f1a; }
@@ -77,6 +80,13 @@ dialog.notebook { width: min(66rem, 100vw - 1rem); max-width: none; font-variant
 .key li { display: grid; grid-template-columns: 2rem 1fr; align-items: center; gap: 0 0.5rem; margin: 0; }
 .key li > :not(svg) { grid-column: 2; }
 .key b { color: var(--series); }
+
+/* The labels stop shrinking at 9px, so a small picture needs room beside it and below it for them. */
+@media (max-width: 30rem) {
+  .stage { margin-left: calc(42px - 8.75vw); }
+  .labels .kept { letter-spacing: -0.04em; }
+}
+@media (max-width: 50rem), (max-height: 36rem) { .stage { margin-bottom: 16px; } }
 
 /* On a phone the coach always has room for its longest sentence, so that the picture keeps still. */
 @media (max-width: 50rem) {

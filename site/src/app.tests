@@ -438,3 +438,21 @@ test "the chart's scale puts a raw slab's bars between 10 and 100, and the 99.9%
   expect viewer.across(60.0, 110.0, ten - 1.0).any(is_green)
   expect viewer.across(60.0, 110.0, hundred + 0.7).all(is_dark)
 }
+
+test "at 320 px, the labels are clear of the window's edges, the footer and each other" {
+  set_time_limit(10m)
+  viewer = Viewer(width: 320, height: 568)
+  for label in ["Autopilot", "99.9%", "4×"] { viewer.tab.click(label) }
+  viewer.tab.type("Motor", "9")
+  for _ in 0..2 { _ = sweep_and_saw(viewer, rings: 2) }
+  wait(2s)
+  viewer.tab.click("99.97%")
+  expect viewer.tab.count(css(".kept")) == 2 and not viewer.tab.overflows_horizontally(css("html"))
+
+  footer = viewer.tab.bounding_box(css("main > footer"))
+  boxes = viewer.tab.bounding_boxes(css(".labels > :not(.keys), .tally > *, header > button"))
+  for index, box in boxes {
+    expect box.x >= 0.0 and box.x + box.width <= 320.0 and box.y + box.height <= footer.y
+    expect not boxes[..index].any(other => other.overlaps(box))
+  }
+}

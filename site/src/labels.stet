@@ -28,7 +28,7 @@ pub view Labels() {
         "Nothing is pure enough yet"
       </Label>
     }
-    <Label class="limit" x={-6} y={chart.level_of(F32(@purity.limit))}>{@purity.title}</Label>
+    <Label class="limit" x={-1.5} y={chart.level_of(F32(@purity.limit))}>{@purity.title}</Label>
     <ChartScale/>
     <ShelfLabels/>
   </div>

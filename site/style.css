@@ -81,6 +81,18 @@ dialog.notebook { width: min(66rem, 100vw - 1rem); max-width: none; font-variant
 .key li > :not(svg) { grid-column: 2; }
 .key b { color: var(--series); }
 
+/* Where the table won't fit, the dialog is narrow enough for its rows to be cards. Their figures go
+   side by side, to keep them short. */
+@media (max-width: 65rem) {
+  dialog.notebook { width: min(49rem, 100vw - 1rem); }
+  .readings { max-height: 60dvh; }
+  .readings tbody tr:has(input) { display: grid; grid-template-columns: repeat(auto-fill, minmax(4rem, 1fr)); gap: 0.1rem 0.25rem; }
+  .readings tr::before, .readings tr::after { content: none; }
+  .readings td:has(input), .readings td:has(input) ~ td { display: block; padding: 0; }
+  .readings td::before { display: block; position: static; float: none; margin: 0; width: auto; font-size: 0.75rem; }
+  .readings td:is(:first-child, :last-child) { grid-column: 1 / -1; }
+}
+
 /* The labels stop shrinking at 9px, so a small picture needs room beside it and below it for them. */
 @media (max-width: 30rem) {
   .stage { margin-left: calc(42px - 8.75vw); }
@@ -102,12 +114,4 @@ dialog.notebook { width: min(66rem, 100vw - 1rem); max-width: none; font-variant
   dialog.notebook { padding: 0.75rem; }
   .notebook .row { justify-content: end; }
   .plot text { font-size: 14px; }
-
-  /* The table's rows are cards here, and their figures go side by side to keep them short. */
-  .readings { max-height: 60dvh; }
-  .readings tbody tr:has(input) { display: grid; grid-template-columns: repeat(auto-fill, minmax(4rem, 1fr)); gap: 0.1rem 0.25rem; }
-  .readings tr::before, .readings tr::after { content: none; }
-  .readings td:has(input), .readings td:has(input) ~ td { display: block; padding: 0; }
-  .readings td::before { display: block; position: static; float: none; margin: 0; width: auto; font-size: 0.75rem; }
-  .readings td:is(:first-child, :last-child) { grid-column: 1 / -1; }
 }

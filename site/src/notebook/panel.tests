@@ -226,7 +226,7 @@ test "the keyboard picks an impurity and three readings, and works no shortcut o
   set_time_limit(2m)
   var book = three_readings()
   _ = book.write(first_pass(), none, is_automatic: false)
-  tab = open_with(book, width: each(320, 1100))
+  tab = open_with(book, width: each(320, 880, 1060))
   tab_to(tab, "Gallium")
   tab.press("enter")
   for label in ["3 at 22.1", "2 at 22.1", "1 at 80.0", "1 at 22.1"] {

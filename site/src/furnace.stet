@@ -18,7 +18,7 @@ pub type Furnace {
   pub readonly slab: Slab,
   pub readonly heat: Heat,
   pub readonly freezes: List<u32>,
-  pub readonly molten_steps: Int = 0,
+  pub readonly molten_steps: Size = 0,
   dice: Dice,
   steps: u32 = 0,
 } where freezes.size == cell_count
@@ -41,11 +41,18 @@ pub fn Furnace.new(seed: Int) -> Furnace {
 pub fn Furnace.passes(self) -> Int { @freezes.sum(count => Int(count)) / cell_count }
 
 pub fn Furnace.passes_in_tenths(self) -> Tenths {
+  claim result.units / 10 == @passes()
+
   Tenths.units(@freezes.sum(count => Int(count)) * 10 / cell_count)
 }
 
 // The seconds of the world's time during which any of this slab has been molten.
-pub fn Furnace.bench_time(self) -> Tenths { Tenths.units(@molten_steps * 10 / steps_per_second) }
+pub fn Furnace.bench_time(self) -> Tenths {
+  // A tenth of a second is six steps.
+  claim 6 * result.units <= @molten_steps < 6 * (result.units + 1)
+
+  Tenths.units(@molten_steps * 10 / steps_per_second)
+}
 
 pub fn Furnace.step(edit self, rings: [Ring], band: F32) {
   claim @molten_steps == old @molten_steps + (if @slab.is_solid() { 0 } else { 1 })

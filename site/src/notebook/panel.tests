@@ -378,3 +378,19 @@ test "with no room to save, the notebook says so, and the readings can still be 
   expect viewer.text(".notebook .alert")
     == "This browser won't save the notebook. Download it to keep it."
 }
+
+test "the bench's keys stay off when the notebook's focused row goes, or its plot is pressed" {
+  set_time_limit(2m)
+  tab = open_with(three_readings(), width: 1100)
+  tab.click("Plot Slab 2 at 22.1 s")
+  if each(true, false) {
+    tab.store(:local, "notebook", json.encode(Notebook()))
+  } else {
+    tab.click(css(".plot > svg"))
+  }
+
+  wait(100ms)
+  tab.press("n")
+  tab.click("Close")
+  expect tab.texts(css(".coach"))[0].starts_with("Press on the slab")
+}

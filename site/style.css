@@ -59,6 +59,8 @@ label.control { width: 9rem; }
 .entry[aria-pressed=true] { box-shadow: inset 0 0 0 1px var(--speck); }
 .entry small { color: #8fa1bd; }
 
+.formula { white-space: nowrap; }
+
 dialog.notebook { width: min(66rem, 100vw - 1rem); max-width: none; font-variant-numeric: tabular-nums; }
 .notebook p { margin: 0; }
 .notebook h2 { flex: 1; margin: 0; white-space: nowrap; }

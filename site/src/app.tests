@@ -456,3 +456,12 @@ test "at 320 px, the labels are clear of the window's edges, the footer and each
     expect not boxes[..index].any(other => other.overlaps(box))
   }
 }
+
+test "the help opens at its beginning, though it's taller than the window" {
+  set_time_limit(2m)
+  tab = open_tab("/")
+  tab.resize(320, 568)
+  tab.click("How it works")
+  expect tab.bounding_box(css("dialog h2")).y > 0.0
+    and not tab.overflows_horizontally(css("dialog"))
+}

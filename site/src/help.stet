@@ -38,7 +38,8 @@ pub view Help() {
   if @is_open {
     <Dialog aria-label="Zone refining" on.close={@is_open = false}>
       <div class="stack">
-        <h2>"Zone refining"</h2>
+        // The focus would otherwise start on Close, and scroll the beginning out of sight.
+        <h2 tabindex="-1" autofocus>"Zone refining"</h2>
         <p>
           "Most impurities fit a liquid better than a crystal. So a molten band picks them up at its "
           "leading edge, keeps most of them as its trailing edge freezes, and leaves them at the far "
@@ -52,7 +53,8 @@ pub view Help() {
           "The segregation coefficient k is an impurity's concentration in the crystal that has just "
           "frozen, over that in the melt beside it. The smaller it is, the more a pass carries away, "
           "and hurrying pushes it toward 1. After one pass, the textbook gives "
-          "C/C₀ = 1 − (1 − k)·exp(−k·x/l), where C₀ is the raw slab's concentration, x the distance "
+          <span class="formula">"C/C₀ = 1 − (1 − k)·exp(−k·x/l),"</span>
+          " where C₀ is the raw slab's concentration, x the distance "
           "from the left end and l the Band. Send one ring over a new slab, with the autopilot off, "
           "and the notebook finds the k that best fits its left half."
         </p>

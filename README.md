@@ -8,7 +8,8 @@ A zone refining bench, drawn in the browser by WebGPU. A cloudy slab holds 3,900
 - **Choose a purity,** and the longest piece that meets it is marked. **Saw it off** lets the rings finish, and then cuts the piece that's marked by then.
 - **While the lamp is green,** a first pass carries most of the left half's copper out of it, and going slower or widening the band never makes it clean worse, beyond chance. A narrow band gets cleaner in the end.
 - Change the motor's speed and the band's width, stop or hurry time, or press an impurity's name to see it alone.
-- The **autopilot** sweeps each slab ten times and saws it, until you take hold of a ring. **How it works** lists the keys, and sets a challenge.
+- The **autopilot** sweeps each slab ten times and saws it, until you take hold of a ring. **How it works** lists the keys, explains k, and sets a challenge: 160 mm at 99.99% within 60 seconds of bench time.
+- The **Notebook** has a reading of each melt, and plots them beside the textbook's curve. The bench runs on behind it.
 
 ```
 stet run                         # serves it at http://127.0.0.1:8080
@@ -49,6 +50,7 @@ These must always hold:
 - Only what happens while some of the slab is molten counts toward "mixed" and "by hand", and it counts even while time is stopped. So a ring that's placed and let go before it melts anything is the motor's.
 - A ring that hasn't reached the slab when the melt ends doesn't cost that reading its k.
 - A slab's number is never given out again, even after Clear, or when its only reading was the autopilot's and found no room.
+- The tabs of one browser share a notebook. If the browser won't save it, or can't read what it saved, the notebook says so, and the bench carries on.
 - Picking a fourth reading unpicks the first. With none picked, or none of them left, the plot goes back to the newest.
 
 ## What's proved
@@ -62,8 +64,12 @@ These must always hold:
 - The count of each impurity in the marked piece, which the legend is given, is the true one. (world.stet)
 - There are never more than five rings, and at most one is held. (rail.stet)
 - Only the hand that last took hold can pull a held ring, or let go of it. Which hand an event comes from is only tested. (grip.stet)
+- **A step gives a reading just when it turns the slab all solid, and the reading is true of the slab then.** Each slice has its true count, and they add up to 2,000, 1,600 and 300. Its lengths are those of the pieces that would be marked, and its passes and bench time are the slab's. Bench time goes up in just the steps that leave something molten, and is rounded down. (reading.stet, world.stet, furnace.stet)
+- Copper and gallium have a k just if the melt's record shows a first melt, with no hand, steady sliders and never two rings on the slab, and every cell froze once. Boron never has one. Keeping that record, and k's value, are only tested. (reading.stet)
+- **Writing a reading alters no other, and one of the autopilot's never pushes out one of yours.** The notebook holds up to 100, and only then drops one: the oldest of the autopilot's, or else the oldest of all. A new slab's number is higher than any that was given before, even after Clear. (notebook/notebook.stet)
+- The notebook is only cleared after a yes. (app.stet)
 
-These are proved of the world and its methods. They say what may happen, and not that anything does, so a melt that never moved or a saw that never finished would keep them. No proof says which method a button calls, or what's drawn. The compiler does check that the page makes a world only through `lab.first_world`, that it guides rings only through grip.stet, that time passing discards a slab or asks for the saw only through the autopilot, and that a purity is chosen only through `lab.choose`, which time passing never calls. It doesn't check that `lab.first_world` is called just once. (app.stet, lab.stet)
+Apart from that last one, these are proved of the world, the notebook and their methods. They say what may happen, and not that anything does, so a melt that never moved or a saw that never finished would keep them. No proof says which method a button calls, or what's drawn. The compiler does check that the page makes a world only through `lab.first_world`, that it guides rings only through grip.stet, that time passing discards a slab or asks for the saw only through the autopilot, and that a purity is chosen only through `lab.choose`, which time passing never calls. It also checks that only time passing writes a reading, and that the notebook's files don't use lab.stet, which has the only world. It doesn't check that `lab.first_world` is called just once, or that notebook/desk.stet never replaces the whole notebook. (app.stet, lab.stet, package.stet)
 
 ## What's only tested
 
@@ -72,12 +78,14 @@ These are proved of the world and its methods. They say what may happen, and not
 - The figures that the proofs are given: that the counts are 2,000 of copper, 1,600 of gallium and 300 of boron, that each purity's percentage matches its limit, and that the limits on the rings and the shelf are five.
 - How the rings move and melt the slab. On drawn lists of moves, with any number of them in one step, the rings stay in order, are apart after each step, never leap, give their true speeds, and all leave once they're let go.
 - How passes are counted, when a pool fills up, the rest of the autopilot, and that the saw finishes or is called off when it should.
+- What a melt's record says: "mixed", "by hand", how many rings there were, and whether it was the slab's first. k's value, on the ticket's counts and on counts that lie on a curve. That the help's challenge can be met, by fifteen rings at 18 mm/s with a 20 mm band.
+- The notebook on the page: which slab a reading is filed under, whether it's the autopilot's, the list, the CSV, a reload, two tabs and a browser that won't save. The plot's points and curves are read back against its own axes. A notebook of 100 readings is worked by keyboard at 320 px. Two tabs that save within a few milliseconds of each other could lose one's reading, since a browser has no lock on this storage.
 - The page's figures. On one slab, the mark's length and place and the legend's three counts are exactly those of a second world that's given the same moves, both under the saw and in the middle of a pass at each purity.
 - The controls: two pointers at once, guiding a ring by the keyboard, keys that are held down, and that Tab reaches every tip.
 - What's shown. site/src/app.tests opens the page with a GPU, looks for the slab, the melt, the specks, the rings, the mark, the chart, the saw and the shelf, and reads the labels. That GPU is in software, so the frame rate on a real one hasn't been measured.
 
 ## The code
 
-It's in site/src. slab.stet and assay.stet keep the rules, in whole numbers. heat.stet, currents.stet, crowding.stet and freezing.stet are the physics, which can only ask the slab to move a speck. world.stet joins them to the rail, the saw and the shelf, and grip.stet says whose hand has a ring. All of that runs on the CPU, and picture/ draws it, starting from picture.stet. app.stet is the page, and lab.stet has its state. Its first slab's seed comes through seeds.stet, so that a test can choose it.
+It's in site/src. slab.stet and assay.stet keep the rules, in whole numbers. heat.stet, currents.stet, crowding.stet and freezing.stet are the physics, which can only ask the slab to move a speck. world.stet joins them to the rail, the saw and the shelf, and grip.stet says whose hand has a ring. melt.stet follows a melt, reading.stet measures the slab when it ends, and textbook.stet fits k. All of that runs on the CPU, and picture/ draws it, starting from picture.stet. In notebook/, notebook.stet has the rules, desk.stet the state and panel.stet the dialog. saved/ records the layout that browsers keep, so run `stet accept` after changing it. app.stet is the page, and lab.stet has its state. Its first slab's seed comes through seeds.stet, so that a test can choose it.
 
-The page uses Stet's look, icons, dialog, tooltips and shortcuts. It leaves out toasts, since the coach's line already says what happened, and extra/data_table, since the legend is three buttons and the shelf is a picture.
+The page uses Stet's look, icons, dialog, tooltips and shortcuts, and extra/data_table for the readings. That table's own selection has no limit, so the rows have plain checkboxes. It leaves out toasts, since the coach's line already says what happened; extra/panes, since a phone has no room for the notebook beside the bench; and tabs, since the impurities share one plot and are chosen as a purity is. Stet has no part for charts, so the plot is SVG.

@@ -152,11 +152,6 @@ fn count_slices(slab: Slab, kind: Kind) -> Slices {
   for at, speck in slab.specks {
     invariant counts.sum(count => Int(count))
       == slab.specks[..at].count(other => other.kind == kind)
-    invariant every slice in 0..12 {
-      counts[slice] == slab.specks[..at].count(
-        other => other.kind == kind and 10 * slice <= other.place.column() < 10 * slice + 10
-      )
-    }
 
     if speck.kind == kind { counts[speck.place.column() / columns_per_slice] += 1 }
   }

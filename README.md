@@ -7,7 +7,7 @@ A zone refining bench, drawn in the browser by WebGPU. A cloudy slab holds 3,900
 - **Don't hurry.** Above 18 mm/s a ring's lamp starts to turn red, and the crystal traps more and more impurities. By 28 mm/s it leaves them in stripes.
 - **Choose a purity,** and the longest piece that meets it is marked. **Saw it off** lets the rings finish, and then cuts the piece that's marked by then.
 - **While the lamp is green,** a first pass carries most of the left half's copper out of it, and going slower or widening the band never makes it clean worse, beyond chance. A narrow band gets cleaner in the end.
-- Change the motor's speed and the band's width, stop or hurry time, or press an impurity's name to see it alone.
+- Change the motor's speed and the band's width, stop or hurry time, or press an impurity's name to see it alone, with its own longest piece.
 - The **autopilot** sweeps each slab ten times and saws it, until you take hold of a ring. **How it works** lists the keys, explains k, and sets a challenge: 160 mm at 99.99% within 60 seconds of bench time.
 - The **Notebook** has a reading of each melt, and plots them beside the textbook's curve. The bench runs on behind it.
 
@@ -17,6 +17,20 @@ stet prove --thorough
 stet test --thorough --scripts   # the page's tests need Chromium
 slow/every_setting.sh            # compares first passes at every green setting
 ```
+
+## One impurity alone
+
+While one impurity is shown alone, the bracket is round the longest piece that would meet the chosen purity if that impurity were the only one. It takes the mark's place, in that impurity's color, and reads "Copper alone: 206 mm", or "Copper alone: nothing yet" with no bracket. Pieces are judged as they are for the mark. It follows a pass, carries over to a new slab, and moves at once for another purity or name, even while time is stopped.
+
+These must always hold:
+
+- The piece shown for one impurity meets the chosen purity, counting that impurity alone, and no longer piece does.
+- Pressing an impurity's name moves no speck.
+
+The ticket didn't say what else should follow the bracket, so nothing does:
+
+- The saw, the shelf, the autopilot, the notebook and the legend's counts "in the piece" still go by the mark, which counts all three impurities. So Saw it off can be unavailable under "Boron alone: 240 mm". Where the coach would suggest sawing, it gives the mark's length.
+- Once the saw starts, the bracket goes back to the mark, so that what's cut is what's shown. The impurity stays alone on view, and gets its bracket back on the next slab.
 
 ## The notebook
 

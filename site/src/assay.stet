@@ -1,5 +1,6 @@
 // Finds the longest piece of a slab that's pure enough to keep.
 import ./cells { columns }
+import ./impurity { Kind }
 import ./slab { Speck }
 
 // Each speck stands for one atom in a column of this many.
@@ -51,6 +52,13 @@ pub fn longest_pure_piece(specks: [Speck], purity: Purity) -> Piece? {
   claim is_best(result, specks, purity)
 
   longest_within(counts_before(specks), purity.limit)
+}
+
+// The piece that would be marked if this kind were the only impurity.
+pub fn longest_piece_alone(specks: [Speck], kind: Kind, purity: Purity) -> Piece? {
+  claim is_best(result, specks.filter(speck => speck.kind == kind), purity)
+
+  longest_pure_piece(specks.filter(speck => speck.kind == kind), purity)
 }
 
 // How many specks are to the left of each cut.

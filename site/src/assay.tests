@@ -1,11 +1,11 @@
-import ./cells { Place, steps_per_cell }
+import ./cells { Column, Place, steps_per_cell }
 import ./slab { Slab }
 
-fn specks_by(count_in: fn(Int) -> Int) -> List<Speck> {
+fn specks_by(count_in: fn(Int) -> Int, kind: Kind = :copper) -> List<Speck> {
   var specks = List<Speck>()
   for column in 0..columns {
     place = Place { x: column * steps_per_cell, y: 0 }
-    for _ in 0..count_in(column) { specks.push(Speck { kind: :copper, place }) }
+    for _ in 0..count_in(column) { specks.push(Speck { kind, place }) }
   }
 
   specks
@@ -63,4 +63,36 @@ test "the longer of two clean stretches is marked, or the left one if they're as
   }
 
   expect longest_pure_piece(specks, :superb) == expected
+}
+
+// Adds the other two impurities, either scattered as in a raw slab or all heaped in one column.
+fn among_the_others(specks: List<Speck>, heap: Column?) -> List<Speck> {
+  others = Slab(1).specks.filter(speck => speck.kind != specks[0].kind)
+  column = heap else return others + specks
+  specks + others.map(speck => Speck { ..speck, place: Place { x: column * steps_per_cell, y: 0 } })
+}
+
+test "copper alone takes in as much of its dirty end as each purity allows" (heap: Column?) {
+  specks = among_the_others(specks_by(column => if column >= 110 { 200 } else { 0 }), heap)
+  expect longest_piece_alone(specks, :copper, :fair) == Piece { from: 0, to: 230 / 2 }
+  expect longest_piece_alone(specks, :copper, :fine) == Piece { from: 0, to: 222 / 2 }
+  expect longest_piece_alone(specks, :copper, :superb) == Piece { from: 0, to: 220 / 2 }
+}
+
+test "boron alone in the middle gives the left half, or the whole slab" (heap: Column?) {
+  boron = specks_by(column => if column is 59 | 60 { 150 } else { 0 }, kind: :boron)
+  specks = among_the_others(boron, heap)
+  expect longest_piece_alone(specks, :boron, :superb) == Piece { from: 0, to: 118 / 2 }
+  expect longest_piece_alone(specks, :boron, :fine) == Piece { from: 0, to: 240 / 2 }
+}
+
+test "gallium alone keeps its first column until that has one speck too many" (heap: Column?) {
+  (first, from) = each((119, 0), (120, 1))
+  gallium = specks_by(
+    column => if column == 0 { first } else if column == 119 { 1600 - first } else { 0 },
+    kind: :gallium,
+  )
+
+  expect longest_piece_alone(among_the_others(gallium, heap), :gallium, :superb)
+    == Piece { from, to: 238 / 2 }
 }

@@ -22,8 +22,8 @@ h1 { margin: 0; font: 400 1.5rem/1.2 Georgia, serif; color: #dcecff; white-space
   color: #8fa1bd;
 }
 .labels > div { position: absolute; translate: -50% -50%; white-space: nowrap; text-align: center; }
-.labels .mark { padding: 0.2em 0.9em; border-radius: 1em; font-size: 1.15em; font-weight: 600; color: #06121f; background: #d9f3ff; }
-.labels .unmet { font-weight: 400; color: inherit; background: none; }
+.labels .mark { padding: 0.2em 0.9em; border-radius: 1em; font-size: 1.15em; font-weight: 600; color: #06121f; background: var(--speck, #d9f3ff); }
+.labels .unmet { font-weight: 400; color: var(--speck, #8fa1bd); background: none; }
 .labels .limit, .labels b { color: #d9f3ff; }
 .labels .caption, .labels .kept { translate: -50% 0; }
 .labels .limit { translate: -100% -50%; }
@@ -48,9 +48,9 @@ label.control { width: 9rem; }
 .coach { margin: 0; text-align: center; font-size: 1rem; color: #ffd9b0; }
 
 /* These colors match picture/paint.stet's. */
-.copper { --speck: #2ee6b0; }
-.gallium { --speck: #ff62d0; }
-.boron { --speck: #ffe23e; }
+.copper, [data-alone=copper] { --speck: #2ee6b0; }
+.gallium, [data-alone=gallium] { --speck: #ff62d0; }
+.boron, [data-alone=boron] { --speck: #ffe23e; }
 .legend { display: flex; flex-wrap: wrap; align-items: center; gap: 0.25rem; margin-inline-start: auto; font-variant-numeric: tabular-nums; }
 .tally { display: grid; min-width: 7.5rem; line-height: 1.25; color: #a5b4cc; }
 .entry { display: grid; grid-template-columns: auto 1fr; align-items: center; gap: 0 0.5rem; width: 8.75rem; padding: 0.25rem 0.6rem; border-radius: 0.5rem; line-height: 1.25; text-align: start; white-space: nowrap; }

@@ -1,6 +1,7 @@
 // The page's state: the world, and what the person has chosen.
 import ./assay { Purity }
 import ./autopilot
+import ./bracket { Bracket }
 import ./grip { Grip, Hand }
 import ./impurity { Kind }
 import ./notebook/desk
@@ -25,6 +26,7 @@ pub var is_automatic = true
 
 // The one kind of speck to show, if the others are hidden.
 pub var spotlight: Kind? = none
+pub live bracket = Bracket(@world, @spotlight)
 
 // These two are in cells.
 pub var motor_speed = 6
@@ -83,5 +85,7 @@ pub fn set_band_width(width: Int) {
 }
 
 pub fn toggle_spotlight(kind: Kind) {
+  claim identical(@world, old @world)
+
   @spotlight = if @spotlight == kind { none } else { kind }
 }

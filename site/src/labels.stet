@@ -9,9 +9,7 @@ import ./picture/layout { bracket_y, chart_floor, rail_y, scene, shelf_y, slab_s
 import ./shelf { slot_count }
 
 pub view Labels() {
-  live mark = lab.world.mark
   live purity = lab.world.purity
-  live is_in_chucks = lab.world.phase is not :loading | :shelving
   live hand = lab.world.rail.hand
 
   <div class="labels">
@@ -19,19 +17,26 @@ pub view Labels() {
     <Label class="keys hint" x={slab_size.x / 2} y={slab_size.y + 3}>
       "← and → move along the rail. Space takes a ring, or lets it go."
     </Label>
-    if @is_in_chucks and @mark is some(piece) {
-      <Label class="mark" x={F32(piece.from + piece.to) / 2} y={bracket_y}>
-        "Keep {piece.millimeters()} mm"
-      </Label>
-    } else if @is_in_chucks {
-      <Label class="mark unmet" x={slab_size.x / 2} y={bracket_y}>
-        "Nothing is pure enough yet"
-      </Label>
-    }
+    if lab.world.is_in_chucks() { <BracketLabel/> }
     <Label class="limit" x={-1.5} y={chart.level_of(F32(@purity.limit))}>{@purity.title}</Label>
     <ChartScale/>
     <ShelfLabels/>
   </div>
+}
+
+view BracketLabel() {
+  live piece = lab.bracket.piece
+  live middle = @piece.map(piece => F32(piece.from + piece.to) / 2) else slab_size.x / 2
+
+  <Label
+    class="mark"
+    class.unmet={@piece is none}
+    data-alone={lab.bracket.alone?.name}
+    x={@middle}
+    y={bracket_y}
+  >
+    {lab.bracket.label()}
+  </Label>
 }
 
 view ChartScale() {

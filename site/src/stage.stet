@@ -45,7 +45,8 @@ task play {
     }
 
     graphics.resize_to_display(canvas)
-    picture.draw(canvas, lab.world, lab.settings, lab.spotlight, F32((now - start) / 1000.0))
+    time = F32((now - start) / 1000.0)
+    picture.draw(canvas, lab.world, lab.settings, lab.spotlight, lab.bracket, time)
   }
 }
 

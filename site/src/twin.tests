@@ -35,3 +35,24 @@ pub fn expect_same_piece(viewer: Viewer, twin: World) {
   expect viewer.text(".entry small")
     == counts.map(count => "{count.with_commas()} in the piece").join(" | ")
 }
+
+// Tries the longest pieces first, and those on the left first.
+fn first_pure_piece(twin: World, kind: Kind) -> (Int, Int)? {
+  counts = List.filled_by(120, column => count_between(twin, kind, column, column + 1))
+  for length in reverse 1..=120 {
+    for from in 0..=120 - length {
+      if counts[from..from + length].sum() <= twin.purity.limit * length { return (from, length) }
+    }
+  }
+
+  none
+}
+
+pub fn expect_same_piece_alone(viewer: Viewer, twin: World, kind: Kind) {
+  if first_pure_piece(twin, kind) is some((from, length)) {
+    expect viewer.text(".mark") == "{kind.title} alone: {2 * length} mm"
+    expect viewer.place_of(".mark").is_near(F64(from) + F64(length) / 2.0, 0.25)
+  } else {
+    expect viewer.text(".mark") == "{kind.title} alone: nothing yet"
+  }
+}

@@ -71,6 +71,8 @@ pub fn World.takes_rings(self) -> Bool { @phase is :refining | :cooling }
 
 pub fn World.is_cutting(self) -> Bool { @phase is :sawing | :shelving }
 
+pub fn World.is_in_chucks(self) -> Bool { @phase is not :loading | :shelving }
+
 pub fn World.can_send(self) -> Bool { @takes_rings() and @rail.can_send() }
 
 pub fn World.can_saw(self) -> Bool { @phase == :refining and @mark is not none }

@@ -3,6 +3,7 @@ import browser
 import gpu
 import graphics { Frame, RenderPass }
 import shading { smoothstep, transparent, vec2 }
+import ../bracket { Bracket }
 import ../impurity { Kind }
 import ../rail { Settings }
 import ../world { World }
@@ -31,6 +32,7 @@ pub fn Picture.draw(
   world: World,
   settings: Settings,
   spotlight: Kind?,
+  bracket: Bracket,
   time: F32,
 ) {
   specks.follow(edit @dots, world.furnace.slab)
@@ -47,7 +49,7 @@ pub fn Picture.draw(
     chart.draw(edit pass, shown, world.purity, parts.presence(world), brush)
     gems.draw(edit pass, world, brush)
     coils.draw_behind(edit pass, world.rail, settings.band, brush)
-    draw_slab_and_saw(edit pass, world, fields, dots, brush)
+    draw_slab_and_saw(edit pass, world, bracket, fields, dots, brush)
     coils.draw_in_front(edit pass, world.rail, settings.band, brush)
   })
 
@@ -57,6 +59,7 @@ pub fn Picture.draw(
 fn draw_slab_and_saw(
   edit pass: RenderPass,
   world: World,
+  bracket: Bracket,
   fields: Fields,
   dots: gpu.Buffer<Dot>,
   brush: Brush,
@@ -65,7 +68,7 @@ fn draw_slab_and_saw(
   saws = blades.centers(world, drop)
   blades.draw(edit pass, saws, 1, brush)
   for part in parts.parts_of(world, drop) { draw_part(edit pass, part, fields, dots, brush) }
-  if world.phase != :shelving and world.mark is some(piece) { marker.draw(edit pass, piece, brush) }
+  if world.is_in_chucks() { marker.draw(edit pass, bracket, brush) }
   blades.draw(edit pass, saws, -1, brush)
   blades.draw_sparks(edit pass, saws, brush)
 }

@@ -1,0 +1,182 @@
+import test_tabs { TestColor, becomes_true, css, wait }
+import ./assay { Purity }
+import ./autopilot
+import ./seeds { Seeds }
+import ./twin {
+  TwinSeeds, expect_same_piece, expect_same_piece_alone, starting_settings, twin_seed,
+}
+import ./viewer { Viewer, is_green, is_pink, is_white, is_yellow }
+
+with test_tabs
+
+// The autopilot is off, and a new slab is in the chucks.
+fn at_a_new_slab() -> Viewer {
+  viewer = Viewer()
+  for label in ["Autopilot", "New slab"] { viewer.tab.click(label) }
+  wait(1s)
+  viewer
+}
+
+fn sweep(viewer: Viewer) {
+  viewer.tab.click("4×")
+  viewer.tab.click("Send a ring")
+  wait(8s)
+  viewer.tab.click("1×")
+}
+
+fn labelled_length(viewer: Viewer) -> Int {
+  label = viewer.text(".mark")
+  [.., length, "mm"] = label.words().list() else panic("nothing is bracketed")
+  length.to_int() else panic("the label has no length")
+}
+
+// The cuts that the label stands for. It has to be in the middle of its piece.
+fn labelled_cuts(viewer: Viewer) -> List<Int> {
+  (middle, half) = (viewer.place_of(".mark"), F64(labelled_length(viewer)) / 4.0)
+  [middle - half, middle + half].map(x => x.round().to_int() else panic("it's off the page"))
+}
+
+// The cuts that have an arrow over them in the last picture. Each has to be of this color.
+fn drawn_cuts(viewer: Viewer, has_color: fn(TestColor) -> Bool) -> List<Int> {
+  var cuts = List<Int>()
+  for cut in 0..=120 {
+    color = viewer.color(F64(cut), -2.4)
+    if color.r + color.g + color.b < 300 { continue }
+    expect has_color(color)
+    cuts.push(cut)
+  }
+
+  cuts
+}
+
+test "a raw slab is all pure enough for boron alone, and none of it is for copper"
+    with Seeds = TwinSeeds {} {
+  set_time_limit(5m)
+  viewer = at_a_new_slab()
+  viewer.tab.click("99.97%")
+  viewer.tab.click(css(".boron"))
+  viewer.look_after(200ms)
+  expect viewer.text(".mark") == "Boron alone: 240 mm"
+  expect drawn_cuts(viewer, is_yellow) == [0, 120]
+  for x in [5.0, 115.0] { expect viewer.down(x, 31.0, 32.0).any(is_yellow) }
+
+  // There's still nothing to saw.
+  expect viewer.tab.is_disabled("Saw it off")
+
+  for target in ["Pause", "99.99%", css(".copper")] { viewer.tab.click(target) }
+  expect viewer.text(".mark") == "Copper alone: nothing yet"
+  viewer.look_after(200ms)
+  expect drawn_cuts(viewer, is_green) == []
+  viewer.tab.click(css(".copper"))
+  expect viewer.text(".mark") == "Nothing is pure enough yet"
+}
+
+test "after three passes each impurity has its own bracket, and then the mark comes back"
+    with Seeds = TwinSeeds {} {
+  set_time_limit(10m)
+  viewer = at_a_new_slab()
+  for _ in 0..3 { sweep(viewer) }
+  viewer.tab.click("99.99%")
+  viewer.look_after(200ms)
+  (noted, noted_cuts) = (viewer.tab.screen(), drawn_cuts(viewer, is_white))
+  expect viewer.text(".passes") == "3.0 passes"
+  expect labelled_length(viewer) < 20 and noted_cuts == labelled_cuts(viewer)
+
+  viewer.tab.click(css(".copper"))
+  viewer.look_after(200ms)
+  expect 200 <= labelled_length(viewer) <= 212
+  expect drawn_cuts(viewer, is_green) == [0, labelled_length(viewer) / 2]
+
+  viewer.tab.click(css(".gallium"))
+  viewer.look_after(200ms)
+  expect 20 <= labelled_length(viewer) <= 160
+  expect drawn_cuts(viewer, is_pink) == labelled_cuts(viewer)
+
+  viewer.tab.click(css(".boron"))
+  viewer.look_after(200ms)
+  expect 50 <= labelled_length(viewer) <= 130
+  expect drawn_cuts(viewer, is_yellow) == labelled_cuts(viewer)
+
+  viewer.tab.click(css(".boron"))
+  viewer.look_after(200ms)
+  expect viewer.tab.screen() == noted and drawn_cuts(viewer, is_white) == noted_cuts
+}
+
+test "copper's bracket follows a pass, and carries over to a new slab" with Seeds = TwinSeeds {} {
+  set_time_limit(5m)
+  viewer = at_a_new_slab()
+  for target in ["99.9%", css(".copper"), "Send a ring"] { viewer.tab.click(target) }
+  expect becomes_true(20s, () => viewer.text(".passes") == "0.5 passes")
+  viewer.tab.click("Pause")
+  expect viewer.text(".mark").starts_with("Copper alone: ")
+  expect labelled_cuts(viewer)[0] == 0 and labelled_length(viewer) > 100
+
+  for label in ["1×", "New slab"] { viewer.tab.click(label) }
+  wait(1s)
+  expect viewer.tab.attribute(css(".copper"), "aria-pressed") == "true"
+  expect viewer.text(".mark").starts_with("Copper alone: ")
+  expect viewer.text(".mark").ends_with("nothing yet") or labelled_length(viewer) <= 20
+}
+
+test "no bracket hangs in the air while a slab is on its way" {
+  set_time_limit(5m)
+  viewer = Viewer()
+  for target in [css(".boron"), "Pause", "New slab"] { viewer.tab.click(target) }
+  viewer.look_after(200ms)
+  expect viewer.text(".mark") == "" and drawn_cuts(viewer, is_yellow) == []
+}
+
+test "with time stopped in mid-pass, each name and purity gives just its piece, and moves no speck"
+    with Seeds = TwinSeeds {} {
+  set_time_limit(5m)
+  viewer = Viewer()
+  viewer.tab.click("4×")
+  for kind in Kind.all {
+    viewer.tab.click(css(".{kind.name}"))
+    wait(2s)
+  }
+
+  viewer.tab.click("Pause")
+
+  // Nobody presses the twin's names.
+  var twin = World(twin_seed)
+  for _ in 0..4 * 6 * 60 {
+    autopilot.act(edit twin)
+    twin.step(starting_settings)
+  }
+
+  expect not twin.furnace.slab.is_solid()
+  for kind in Kind.all {
+    viewer.tab.click(css(".{kind.name}"))
+    for purity in Purity.all {
+      viewer.tab.click(purity.title)
+      twin.choose(purity)
+      expect_same_piece_alone(viewer, twin, kind)
+    }
+  }
+
+  for target in ["99.9%", css(".boron")] { viewer.tab.click(target) }
+  twin.choose(:fair)
+  expect_same_piece(viewer, twin)
+}
+
+test "with copper alone on view, the legend, the saw and the shelf still go by the mark"
+    with Seeds = TwinSeeds {} {
+  set_time_limit(5m)
+  viewer = at_a_new_slab()
+  viewer.tab.click("99.9%")
+  sweep(viewer)
+  (marked, cuts) = (labelled_length(viewer), labelled_cuts(viewer))
+  counts = viewer.text(".entry small")
+
+  viewer.tab.click(css(".copper"))
+  expect labelled_length(viewer) > marked and viewer.text(".entry small") == counts
+  viewer.tab.click("Saw it off")
+  expect becomes_true(10s, () => viewer.tab.is_disabled("New slab"))
+  viewer.look_after(200ms)
+  expect viewer.text(".mark") == "Keep {marked} mm" and drawn_cuts(viewer, is_white) == cuts
+
+  wait(7s)
+  expect viewer.text(".kept b") == "{marked} mm"
+  expect viewer.text(".mark").starts_with("Copper alone: ")
+}

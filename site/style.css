@@ -23,6 +23,8 @@ h1 { margin: 0; font: 400 1.5rem/1.2 Georgia, serif; color: #dcecff; white-space
 }
 .labels > div { position: absolute; translate: -50% -50%; white-space: nowrap; text-align: center; }
 .labels .mark { padding: 0.2em 0.9em; border-radius: 1em; font-size: 1.15em; font-weight: 600; color: #06121f; background: var(--speck, #d9f3ff); }
+/* It's centered on its piece, but stays a cell inside the scene, which runs from -12 to 132. */
+.labels .mark { translate: clamp((-11 - var(--middle)) * var(--cell), -50%, (131 - var(--middle)) * var(--cell) - 100%) -50%; }
 .labels .unmet { font-weight: 400; color: var(--speck, #8fa1bd); background: none; }
 .labels .limit, .labels b { color: #d9f3ff; }
 .labels .caption, .labels .kept { translate: -50% 0; }

@@ -10,8 +10,8 @@ import ./viewer { Viewer, is_green, is_pink, is_white, is_yellow }
 with test_tabs
 
 // The autopilot is off, and a new slab is in the chucks.
-fn at_a_new_slab() -> Viewer {
-  viewer = Viewer()
+fn at_a_new_slab(width: Int = 900) -> Viewer {
+  viewer = Viewer(width: width)
   for label in ["Autopilot", "New slab"] { viewer.tab.click(label) }
   wait(1s)
   viewer
@@ -179,4 +179,41 @@ test "with copper alone on view, the legend, the saw and the shelf still go by t
   wait(7s)
   expect viewer.text(".kept b") == "{marked} mm"
   expect viewer.text(".mark").starts_with("Copper alone: ")
+}
+
+data ChosenSeeds { seed: Int }
+
+ChosenSeeds is Seeds {
+  fn first(self) -> Int { @seed }
+}
+
+fn expect_whole_label(viewer: Viewer, label: Str, width: Int) {
+  expect viewer.text(".mark") == label and not viewer.tab.overflows_horizontally(css("html"))
+  box = viewer.tab.bounding_box(css(".mark"))
+  expect box.x >= 0.0 and box.x + box.width <= F64(width)
+}
+
+// The seed has to give a new slab on which just one column is low enough in gallium for 99.97%.
+fn expect_whole_labels(column: F64) {
+  width = each(320, 500)
+  viewer = at_a_new_slab(width: width)
+  viewer.tab.click(css(".gallium"))
+  expect_whole_label(viewer, "Gallium alone: 2 mm", width)
+
+  // It moves in no farther than it has to, so it's still under its piece.
+  expect (viewer.place_of(".mark") - column).abs() < 20.0
+  viewer.tab.click("99.99%")
+  expect_whole_label(viewer, "Gallium alone: nothing yet", width)
+}
+
+test "on a phone the label is whole, with 2 mm at the left end or with no piece"
+    with Seeds = ChosenSeeds { seed: 2991 } {
+  set_time_limit(5m)
+  expect_whole_labels(0.0)
+}
+
+test "on a phone the label is whole, with 2 mm at the right end or with no piece"
+    with Seeds = ChosenSeeds { seed: 636 } {
+  set_time_limit(5m)
+  expect_whole_labels(119.0)
 }

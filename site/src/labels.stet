@@ -32,6 +32,7 @@ view BracketLabel() {
     class="mark"
     class.unmet={@piece is none}
     data-alone={lab.bracket.alone?.name}
+    style.--middle={@middle}
     x={@middle}
     y={bracket_y}
   >

@@ -66,7 +66,8 @@ pub fn Viewer.marked_millimeters(self) -> Int {
 // The place along the slab that a label is centered on.
 pub fn Viewer.place_of(self, selector: Str) -> F64 {
   box = @tab.bounding_box(css(selector))
-  (box.x + box.width / 2.0 - @left) / @scale
+  left = @tab.bounding_box(css("canvas")).x + @left
+  (box.x + box.width / 2.0 - left) / @scale
 }
 
 // How far down the scene each of these labels is centered.

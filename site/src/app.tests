@@ -465,3 +465,10 @@ test "the help opens at its beginning, though it's taller than the window" {
   expect tab.bounding_box(css("dialog h2")).y > 0.0
     and not tab.overflows_horizontally(css("dialog"))
 }
+
+test "the tip on each name says that it also shows that impurity's longest piece" {
+  tab = open_tab("/")
+  tab.focus(css(each(".copper", ".gallium", ".boron")))
+  wait(1s)
+  expect tab.has_text(role(:tooltip), "Press to see it alone, with its longest piece.")
+}

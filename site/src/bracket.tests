@@ -171,6 +171,8 @@ test "with copper alone on view, the legend, the saw and the shelf still go by t
 
   viewer.tab.click(css(".copper"))
   expect labelled_length(viewer) > marked and viewer.text(".entry small") == counts
+  expect viewer.text(".coach")
+    == "With all three impurities, the piece is {marked} mm. That's what the saw would cut."
   viewer.tab.click("Saw it off")
   expect becomes_true(10s, () => viewer.tab.is_disabled("New slab"))
   viewer.look_after(200ms)

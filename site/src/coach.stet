@@ -1,18 +1,19 @@
 // One sentence that explains what's happening, or suggests what to try.
 import ./cells { columns }
 import ./freezing { safe_speed }
+import ./impurity { Kind }
 import ./world { World }
 
-pub fn advice(world: World) -> Text {
+pub fn advice(world: World, spotlight: Kind? = none) -> Text {
   match world.phase {
     :loading => "Here comes a raw slab."
-    :refining => while_refining(world)
+    :refining => while_refining(world, spotlight)
     :cooling => "The saw is waiting for the last band to freeze."
     :sawing | :shelving => "That's the longest piece that is {world.purity.title} pure."
   }
 }
 
-fn while_refining(world: World) -> Text {
+fn while_refining(world: World, spotlight: Kind?) -> Text {
   rings = world.rail.rings.filter(ring => 0 < ring.x < F32(columns))
   if rings.any(ring => ring.speed.abs() > safe_speed + 0.5) {
     "Too fast! The crystal grows in surges, and each traps a stripe. A slow pass will wipe them away."
@@ -20,8 +21,9 @@ fn while_refining(world: World) -> Text {
     "A band that goes backward carries its impurities back with it."
   } else if rings.any(ring => ring.is_held) {
     "Ease it to the right, and keep its lamp green. Let go, and the motor takes over."
-  } else if world.rail.rings.is_empty() and world.mark is not none {
-    "Saw off the marked piece, or sweep again to make it longer."
+  } else if world.rail.rings.is_empty() and world.mark is some(piece) {
+    if spotlight is none { return "Saw off the marked piece, or sweep again to make it longer." }
+    "With all three impurities, the piece is {piece.millimeters()} mm. That's what the saw would cut."
   } else if world.rail.rings.is_empty() {
     lesson(0)
   } else {

@@ -50,6 +50,10 @@ pub view Help() {
           "pure. The marked piece is the longest one that, taken as a whole, meets the purity you chose."
         </p>
         <p>
+          "Press an impurity's name, and the bracket shows the longest piece that would meet that "
+          "purity if it were the only one. The saw, and the counts in the piece, still go by all three."
+        </p>
+        <p>
           "The segregation coefficient k is an impurity's concentration in the crystal that has just "
           "frozen, over that in the melt beside it. The smaller it is, the more a pass carries away, "
           "and hurrying pushes it toward 1. After one pass, the textbook gives "

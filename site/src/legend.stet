@@ -29,7 +29,7 @@ view Entry(kind: Kind) {
   <button
     class="plain entry {kind.name}"
     aria-pressed={lab.spotlight == kind}
-    data-tip="{habit(kind)}. Press to see it alone."
+    data-tip="{habit(kind)}. Press to see it alone, with its longest piece."
     on.click={lab.toggle_spotlight(kind)}
   >
     <b>"{kind.title} {@total.with_commas()}"</b>

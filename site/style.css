@@ -56,7 +56,7 @@ label.control { width: 9rem; }
 .legend { display: flex; flex-wrap: wrap; align-items: center; gap: 0.25rem; margin-inline-start: auto; font-variant-numeric: tabular-nums; }
 .tally { display: grid; min-width: 7.5rem; line-height: 1.25; color: #a5b4cc; }
 .entry { display: grid; grid-template-columns: auto 1fr; align-items: center; gap: 0 0.5rem; width: 8.75rem; padding: 0.25rem 0.6rem; border-radius: 0.5rem; line-height: 1.25; text-align: start; white-space: nowrap; }
-.entry::before { content: ""; grid-row: span 2; width: 0.6rem; height: 0.6rem; border-radius: 50%; background: var(--speck); box-shadow: 0 0 0.6rem var(--speck); }
+.entry .dot { grid-row: span 2; width: 0.6rem; height: 0.6rem; border-radius: 50%; background: var(--speck); box-shadow: 0 0 0.6rem var(--speck); }
 .entry:hover { background: #141b2c; }
 .entry[aria-pressed=true] { box-shadow: inset 0 0 0 1px var(--speck); }
 .entry small { color: #8fa1bd; }
@@ -118,4 +118,11 @@ dialog.notebook { width: min(66rem, 100vw - 1rem); max-width: none; font-variant
   dialog.notebook { padding: 0.75rem; }
   .notebook .row { justify-content: end; }
   .plot text { font-size: 14px; }
+}
+
+/* Here a count needs the whole width of its entry, so it runs under the dot. */
+@media (max-width: 25rem) {
+  .entry { column-gap: 0.25rem; padding-inline: 0.25rem; font-size: 0.75rem; }
+  .entry .dot { grid-row: auto; }
+  .entry small { grid-column: span 2; font-size: 0.7rem; }
 }

@@ -37,7 +37,11 @@ claim never uses Notebook.clear except [desk.clear]
 claim before desk.clear() { dialog.confirm returned true }
 
 view Page() {
-  live advice = if lab.pace == :paused { "Time is stopped." } else { coach.advice(lab.world, spotlight: lab.spotlight) }
+  live advice = if lab.pace == :paused {
+    "Time is stopped."
+  } else {
+    coach.advice(lab.world, spotlight: lab.spotlight)
+  }
 
   <main class="dark" on.keydown={help.press(event)}>
     <header><h1>"Sweeping a Crystal Clean"</h1><Help/><Panel/><Legend/></header>

@@ -1,4 +1,4 @@
-import test_tabs { becomes_true, css, open_tab, role, wait }
+import test_tabs { BoundingBox, becomes_true, css, open_tab, role, wait }
 import ./assay { Purity }
 import ./twin { TwinSeeds, expect_same_piece, starting_settings, twin_seed }
 import ./viewer {
@@ -471,4 +471,26 @@ test "the tip on each name says that it also shows that impurity's longest piece
   tab.focus(css(each(".copper", ".gallium", ".boron")))
   wait(1s)
   expect tab.has_text(role(:tooltip), "Press to see it alone, with its longest piece.")
+}
+
+test "on a phone, no dot in the legend touches any words" with Seeds = TwinSeeds {} {
+  set_time_limit(5m)
+  viewer = Viewer(width: 320, height: 568)
+  for label in ["99.9%", "4×"] { viewer.tab.click(label) }
+  wait(7s)
+  viewer.tab.click("Pause")
+  expect viewer.tab.texts(css(".entry small")).all(text => text.cut(' ').0.size == 3)
+
+  for width in [320, 360, 401] {
+    viewer.tab.resize(width, 568)
+    words = viewer.tab.bounding_boxes(css(".entry b, .entry small"))
+    dots = viewer.tab.bounding_boxes(css(".entry .dot"))
+    expect dots.size == 3 and not viewer.tab.overflows_horizontally(css("html"))
+    for dot in dots {
+      around = BoundingBox { ..dot, x: dot.x - 3.0, width: dot.width + 6.0 }
+      expect not words.any(box => box.overlaps(around))
+    }
+
+    for index, box in words { expect not words[..index].any(other => other.overlaps(box)) }
+  }
 }

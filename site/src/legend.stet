@@ -32,6 +32,7 @@ view Entry(kind: Kind) {
     data-tip="{habit(kind)}. Press to see it alone, with its longest piece."
     on.click={lab.toggle_spotlight(kind)}
   >
+    <span class="dot"></span>
     <b>"{kind.title} {@total.with_commas()}"</b>
     <small>
       if @has_mark { "{@marked.with_commas()} in the piece" } else { "no piece yet" }

@@ -494,3 +494,29 @@ test "on a phone, no dot in the legend touches any words" with Seeds = TwinSeeds
     for index, box in words { expect not words[..index].any(other => other.overlaps(box)) }
   }
 }
+
+// Presses Enter twice. The second time, the button should be unavailable, and do nothing.
+fn press_twice(viewer: Viewer, button: Str) {
+  viewer.tab.press("enter")
+  wait(500ms)
+  viewer.tab.press("enter")
+  expect viewer.tab.is_disabled(button) and viewer.tab.is_focused(button)
+}
+
+test "New slab and Saw it off keep the focus once they're pressed" {
+  set_time_limit(5m)
+  viewer = Viewer()
+  viewer.tab.click("Autopilot")
+  viewer.tab.focus("New slab")
+  press_twice(viewer, "New slab")
+  wait(500ms)
+  expect viewer.tab.is_enabled("New slab") and viewer.tab.is_focused("New slab")
+
+  for label in ["4×", "Send a ring"] { viewer.tab.click(label) }
+  wait(7s)
+  viewer.tab.click("99.9%")
+  viewer.tab.focus("Saw it off")
+  press_twice(viewer, "Saw it off")
+  wait(2s)
+  expect viewer.tab.count(css(".kept")) == 1 and viewer.tab.is_focused("Saw it off")
+}

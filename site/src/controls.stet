@@ -97,14 +97,14 @@ view Actions() {
       />
       "Autopilot"
     </label>
-    // A button that's really disabled loses the focus, and this one is after every press.
+    // A button that's really disabled loses the focus, and these would be after every press.
     <button aria-disabled={not @can_send} on.click={lab.send_ring()}>
       <Icon name={icons.flame}/>"Send a ring"
     </button>
-    <button class="primary" disabled={not @can_saw} on.click={lab.saw()}>
+    <button class="primary" aria-disabled={not @can_saw} on.click={lab.saw()}>
       <Icon name={icons.gem}/>"Saw it off"
     </button>
-    <button class="ghost" disabled={not @takes_rings} on.click={lab.discard_slab()}>
+    <button class="ghost" aria-disabled={not @takes_rings} on.click={lab.discard_slab()}>
       "New slab"
     </button>
   </div>

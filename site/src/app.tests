@@ -520,3 +520,9 @@ test "New slab and Saw it off keep the focus once they're pressed" {
   wait(2s)
   expect viewer.tab.count(css(".kept")) == 1 and viewer.tab.is_focused("Saw it off")
 }
+
+test "the help says that the chart's colors are shares of the bar" {
+  tab = open_tab("/")
+  tab.click("How it works")
+  expect tab.has_text(css("dialog"), "Its colors are shares of the bar")
+}

@@ -54,6 +54,10 @@ pub view Help() {
           "purity if it were the only one. The saw, and the counts in the piece, still go by all three."
         </p>
         <p>
+          "In the chart, only the top of a bar can be read on the scale. Its colors are shares of the "
+          "bar, so 50 gallium under 65 copper fills a little under half of a bar that reaches 115."
+        </p>
+        <p>
           "The segregation coefficient k is an impurity's concentration in the crystal that has just "
           "frozen, over that in the melt beside it. The smaller it is, the more a pass carries away, "
           "and hurrying pushes it toward 1. After one pass, the textbook gives "

@@ -22,7 +22,10 @@ fn while_refining(world: World, spotlight: Kind?) -> Text {
   } else if rings.any(ring => ring.is_held) {
     "Ease it to the right, and keep its lamp green. Let go, and the motor takes over."
   } else if world.rail.rings.is_empty() and world.mark is some(piece) {
-    if spotlight is none { return "Saw off the marked piece, or sweep again to make it longer." }
+    if spotlight is none {
+      return "Saw off the marked piece, or sweep again to make it longer."
+    }
+
     "With all three impurities, the piece is {piece.millimeters()} mm. That's what the saw would cut."
   } else if world.rail.rings.is_empty() {
     lesson(0)

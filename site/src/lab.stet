@@ -85,7 +85,10 @@ pub fn set_band_width(width: Int) {
 }
 
 pub fn toggle_spotlight(kind: Kind) {
-  claim identical(@world, old @world)
+  // World's own claims leave only these ways to move a speck.
+  claim never uses World.step
+  claim never uses World.discard_slab
+  claim never uses World.new
 
   @spotlight = if @spotlight == kind { none } else { kind }
 }

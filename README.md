@@ -8,7 +8,7 @@ A zone refining bench, drawn in the browser by WebGPU. A cloudy slab holds 3,900
 - **Choose a purity,** and the longest piece that meets it is marked. **Saw it off** lets the rings finish, and then cuts the piece that's marked by then.
 - **While the lamp is green,** a first pass carries most of the left half's copper out of it, and going slower or widening the band never makes it clean worse, beyond chance. A narrow band gets cleaner in the end.
 - Change the motor's speed and the band's width, stop or hurry time, or press an impurity's name to see it alone, with its own longest piece.
-- The **autopilot** sweeps each slab ten times and saws it, until you take hold of a ring. **How it works** lists the keys, explains k, and sets a challenge: 160 mm at 99.99% within 60 seconds of bench time.
+- The **autopilot** sweeps each slab ten times and saws it, until you take hold of a ring. **How it works** lists the keys, explains k and the chart's colors, and sets a challenge: 160 mm at 99.99% within 60 seconds of bench time.
 - The **Notebook** has a reading of each melt, and plots them beside the textbook's curve. The bench runs on behind it.
 
 ```
@@ -61,6 +61,7 @@ These must always hold:
 - Taking a ring or sending one calls off a saw that's waiting. If there's no room to send one, nothing happens. If nothing is marked once the rings have finished, the saw gives up.
 - The shelf holds the last five pieces, and is emptied by a reload. It gives whole passes.
 - New slab doesn't ask first.
+- No bracket shows while a slab is on its way in or out. Near an end of the slab, a label that would be cut off moves inward.
 - Only what happens while some of the slab is molten counts toward "mixed" and "by hand", and it counts even while time is stopped. So a ring that's placed and let go before it melts anything is the motor's.
 - A ring that hasn't reached the slab when the melt ends doesn't cost that reading its k.
 - A slab's number is never given out again, even after Clear, or when its only reading was the autopilot's and found no room.
@@ -73,6 +74,7 @@ These must always hold:
 - **Impurities move only through molten cells.** In each of the world's steps, a speck in a solid cell doesn't move at all, and one in the melt ends in a cell that's joined to where it began by molten cells, side to side. So none enters the crystal, or passes a column that's all solid. A cell is molten just if it's at the melting point or above. Grabbing, pulling, letting go, sending a ring, choosing a purity and asking for the saw move no speck. (world.stet, furnace.stet, pools.stet)
 - **The slab is changed for another in only two ways:** by New slab, or when its piece reaches the shelf, after the saw was asked for. The autopilot throws away only a slab that has nothing marked, and neither saws nor throws away one whose count of passes is under ten. (world.stet, autopilot.stet)
 - **The marked piece meets the chosen purity, and no longer piece does,** nor does one as long that's farther left. Nothing is marked only if no piece meets it. This holds after every step and every action, and only a choice changes the purity. (assay.stet, world.stet)
+- **The piece for one impurity meets the chosen purity, counting that impurity alone, and no longer piece does,** nor does one as long that's farther left. There's none only if no piece meets it, and it's never shorter than the mark. With all the impurities on view, or while the saw cuts, the bracket's piece is the mark. (assay.stet, bracket.stet)
 - **The piece on the shelf is the one that was marked** when the saw started, with the purity that was chosen then and its true count of specks, which is no more than that purity allows. The earlier pieces move along unchanged, and only a full shelf loses its oldest. Nothing else changes the shelf. (world.stet, shelf.stet)
 - The saw runs only on a slab that's all solid and has no rings, and no action disturbs it. No ring is held while it waits. (world.stet)
 - The count of each impurity in the marked piece, which the legend is given, is the true one. (world.stet)
@@ -83,7 +85,7 @@ These must always hold:
 - **Writing a reading alters no other, and one of the autopilot's never pushes out one of yours.** The notebook holds up to 100, and only then drops one: the oldest of the autopilot's, or else the oldest of all. A new slab's number is higher than any that was given before, even after Clear. (notebook/notebook.stet)
 - The notebook is only cleared after a yes. (app.stet)
 
-Apart from that last one, these are proved of the world, the notebook and their methods. They say what may happen, and not that anything does, so a melt that never moved or a saw that never finished would keep them. No proof says which method a button calls, or what's drawn. The compiler does check that the page makes a world only through `lab.first_world`, that it guides rings only through grip.stet, that time passing discards a slab or asks for the saw only through the autopilot, and that a purity is chosen only through `lab.choose`, which time passing never calls. It also checks that only time passing writes a reading, and that the notebook's files don't use lab.stet, which has the only world. It doesn't check that `lab.first_world` is called just once, or that notebook/desk.stet never replaces the whole notebook. (app.stet, lab.stet, package.stet)
+Apart from that last one, these are proved of the world, the notebook and their methods. They say what may happen, and not that anything does, so a melt that never moved or a saw that never finished would keep them. No proof says which method a button calls, or what's drawn. The compiler does check that the page makes a world only through `lab.first_world`, that it guides rings only through grip.stet, that time passing discards a slab or asks for the saw only through the autopilot, and that a purity is chosen only through `lab.choose`, which time passing never calls. It also checks that only time passing writes a reading, and that the notebook's files don't use lab.stet, which has the only world. And it checks that `lab.toggle_spotlight`, which a name's button calls, never steps the world, discards its slab or makes another, which are the only ways to move a speck. It doesn't check that `lab.first_world` is called just once, or that notebook/desk.stet never replaces the whole notebook. (app.stet, lab.stet, package.stet)
 
 ## What's only tested
 
@@ -95,11 +97,12 @@ Apart from that last one, these are proved of the world, the notebook and their 
 - What a melt's record says: "mixed", "by hand", how many rings there were, and whether it was the slab's first. k's value, on the ticket's counts and on counts that lie on a curve. That the help's challenge can be met, by fifteen rings at 18 mm/s with a 20 mm band.
 - The notebook on the page: which slab a reading is filed under, whether it's the autopilot's, the list, the CSV, a reload, two tabs and a browser that won't save. The plot's points and curves are read back against its own axes. A notebook of 100 readings is worked by keyboard at 320 px. Two tabs that save within a few milliseconds of each other could lose one's reading, since a browser has no lock on this storage.
 - The page's figures. On one slab, the mark's length and place and the legend's three counts are exactly those of a second world that's given the same moves, both under the saw and in the middle of a pass at each purity.
-- The controls: two pointers at once, guiding a ring by the keyboard, keys that are held down, and that Tab reaches every tip.
+- One impurity's bracket on the page: its color, its place and its label, and that the legend, the saw and the shelf still go by the mark. In mid-pass, each name and purity gives exactly the piece of a second world whose names nobody pressed. At 320 px its label is whole, and the legend's dots touch no words.
+- The controls: two pointers at once, guiding a ring by the keyboard, keys that are held down, that Send a ring, Saw it off and New slab keep the focus, and that Tab reaches every tip.
 - What's shown. site/src/app.tests opens the page with a GPU, looks for the slab, the melt, the specks, the rings, the mark, the chart, the saw and the shelf, and reads the labels. That GPU is in software, so the frame rate on a real one hasn't been measured.
 
 ## The code
 
-It's in site/src. slab.stet and assay.stet keep the rules, in whole numbers. heat.stet, currents.stet, crowding.stet and freezing.stet are the physics, which can only ask the slab to move a speck. world.stet joins them to the rail, the saw and the shelf, and grip.stet says whose hand has a ring. melt.stet follows a melt, reading.stet measures the slab when it ends, and textbook.stet fits k. All of that runs on the CPU, and picture/ draws it, starting from picture.stet. In notebook/, notebook.stet has the rules, desk.stet the state and panel.stet the dialog. saved/ records the layout that browsers keep, so run `stet accept` after changing it. app.stet is the page, and lab.stet has its state. Its first slab's seed comes through seeds.stet, so that a test can choose it.
+It's in site/src. slab.stet and assay.stet keep the rules, in whole numbers. heat.stet, currents.stet, crowding.stet and freezing.stet are the physics, which can only ask the slab to move a speck. world.stet joins them to the rail, the saw and the shelf, grip.stet says whose hand has a ring, and bracket.stet chooses the piece to show. melt.stet follows a melt, reading.stet measures the slab when it ends, and textbook.stet fits k. All of that runs on the CPU, and picture/ draws it, starting from picture.stet. In notebook/, notebook.stet has the rules, desk.stet the state and panel.stet the dialog. saved/ records the layout that browsers keep, so run `stet accept` after changing it. app.stet is the page, and lab.stet has its state. Its first slab's seed comes through seeds.stet, so that a test can choose it.
 
 The page uses Stet's look, icons, dialog, tooltips and shortcuts, and extra/data_table for the readings. That table's own selection has no limit, so the rows have plain checkboxes. It leaves out toasts, since the coach's line already says what happened; extra/panes, since a phone has no room for the notebook beside the bench; and tabs, since the impurities share one plot and are chosen as a purity is. Stet has no part for charts, so the plot is SVG.

@@ -122,7 +122,7 @@ dialog.notebook { width: min(66rem, 100vw - 1rem); max-width: none; font-variant
 
 /* Here a count needs the whole width of its entry, so it runs under the dot. */
 @media (max-width: 25rem) {
-  .entry { column-gap: 0.25rem; padding-inline: 0.25rem; font-size: 0.75rem; }
+  .entry { column-gap: 0.25rem; padding-inline: 0.25rem; font-size: min(0.75rem, 3.5vw); }
   .entry .dot { grid-row: auto; }
   .entry small { grid-column: span 2; font-size: 0.7rem; }
 }

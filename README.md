@@ -70,28 +70,53 @@ These must always hold:
 
 ## What's proved
 
-- **The slab always holds the same count of each impurity.** (slab.stet)
-- **Impurities move only through molten cells.** In each of the world's steps, a speck in a solid cell doesn't move at all, and one in the melt ends in a cell that's joined to where it began by molten cells, side to side. So none enters the crystal, or passes a column that's all solid. A cell is molten just if it's at the melting point or above. Grabbing, pulling, letting go, sending a ring, choosing a purity and asking for the saw move no speck. (world.stet, furnace.stet, pools.stet)
-- **The slab is changed for another in only two ways:** by New slab, or when its piece reaches the shelf, after the saw was asked for. The autopilot throws away only a slab that has nothing marked, and neither saws nor throws away one whose count of passes is under ten. (world.stet, autopilot.stet)
-- **The marked piece meets the chosen purity, and no longer piece does,** nor does one as long that's farther left. Nothing is marked only if no piece meets it. This holds after every step and every action, and only a choice changes the purity. (assay.stet, world.stet)
-- **The piece for one impurity meets the chosen purity, counting that impurity alone, and no longer piece does,** nor does one as long that's farther left. There's none only if no piece meets it, and it's never shorter than the mark. With all the impurities on view, or while the saw cuts, the bracket's piece is the mark. (assay.stet, bracket.stet)
-- **The piece on the shelf is the one that was marked** when the saw started, with the purity that was chosen then and its true count of specks, which is no more than that purity allows. The earlier pieces move along unchanged, and only a full shelf loses its oldest. Nothing else changes the shelf. (world.stet, shelf.stet)
-- The saw runs only on a slab that's all solid and has no rings, and no action disturbs it. No ring is held while it waits. (world.stet)
-- The count of each impurity in the marked piece, which the legend is given, is the true one. (world.stet)
-- There are never more than five rings, and at most one is held. (rail.stet)
-- Only the hand that last took hold can pull a held ring, or let go of it. Which hand an event comes from is only tested. (grip.stet)
-- **A step gives a reading just when it turns the slab all solid, and the reading is true of the slab then.** Each slice has its true count, and they add up to 2,000, 1,600 and 300. Its lengths are those of the pieces that would be marked, and its passes and bench time are the slab's. Bench time goes up in just the steps that leave something molten, and is rounded down. (reading.stet, world.stet, furnace.stet)
-- Copper and gallium have a k just if the melt's record shows a first melt, with no hand, steady sliders and never two rings on the slab, and every cell froze once. Boron never has one. Keeping that record, and k's value, are only tested. (reading.stet)
-- **Writing a reading alters no other, and one of the autopilot's never pushes out one of yours.** The notebook holds up to 100, and only then drops one: the oldest of the autopilot's, or else the oldest of all. A new slab's number is higher than any that was given before, even after Clear. (notebook/notebook.stet)
-- The notebook is only cleared after a yes. (app.stet)
+"The mark" here is the piece that counts all three impurities, which is the one that the saw cuts.
 
-Apart from that last one, these are proved of the world, the notebook and their methods. They say what may happen, and not that anything does, so a melt that never moved or a saw that never finished would keep them. No proof says which method a button calls, or what's drawn. The compiler does check that the page makes a world only through `lab.first_world`, that it guides rings only through grip.stet, that time passing discards a slab or asks for the saw only through the autopilot, and that a purity is chosen only through `lab.choose`, which time passing never calls. It also checks that only time passing writes a reading, and that the notebook's files don't use lab.stet, which has the only world. And it checks that `lab.toggle_spotlight`, which a name's button calls, never steps the world, discards its slab or makes another, which are the only ways to move a speck. It doesn't check that `lab.first_world` is called just once, or that notebook/desk.stet never replaces the whole notebook. (app.stet, lab.stet, package.stet)
+The slab:
+
+- **It always holds the same count of each impurity.** (slab.stet)
+- **Impurities move only through molten cells.** In each step of time, a speck in a solid cell stays put, and one in the melt stays in its own pool. So none enters the crystal, or passes a column that's all solid. A cell is molten just if it's at the melting point or above. Working the rings, choosing a purity and asking for the saw move no speck. (world.stet, furnace.stet, pools.stet)
+- **It's changed for another only by New slab, or when its piece reaches the shelf.** The saw comes only if it's asked for. (world.stet)
+- The autopilot can press New slab and Saw it off too, but never before ten passes. It throws away only a slab that has no mark, even if one impurity alone has a piece. That it stops at ten isn't proved. (autopilot.stet)
+
+The pieces:
+
+- **The mark meets the chosen purity, and no longer piece does.** Of two equally long, it's the left one. There's no mark only if no piece meets the purity. The mark is never out of date, and the purity changes only when you choose one. (assay.stet, world.stet)
+- **The piece for one impurity follows the same rule, counting that impurity alone.** It's never shorter than the mark. With all the impurities on view, or while the saw cuts, the bracket's piece is the mark. (assay.stet, bracket.stet)
+- The counts that the legend is given for "in the piece" are the mark's true ones, even while the bracket is round another piece. (world.stet)
+- **The piece on the shelf is the one that was marked when the saw started.** It has the purity that was chosen then, and its true count of specks, which that purity allows. Earlier pieces stay as they were, and only a full shelf loses its oldest. Nothing else changes the shelf. (world.stet, shelf.stet)
+
+The rings and the saw:
+
+- The saw runs only on a slab that's all solid and has no rings, and nothing that you do disturbs it. No ring is held while it waits. (world.stet)
+- There are never more than five rings, and at most one is held. (rail.stet)
+- Only the finger, mouse or keyboard that last took hold can pull a held ring or let it go, though Saw it off also lets it go. (grip.stet)
+
+The notebook:
+
+- **A reading is taken just when the slab turns all solid, and is true of the slab then.** Each slice has its true count, and they add up to 2,000, 1,600 and 300. Its lengths are those that would be marked, and its passes and bench time are the slab's. Bench time runs just while something is molten, and is rounded down. (reading.stet, world.stet, furnace.stet)
+- Copper and gallium have a k just if every cell froze once, and the melt was recorded as the slab's first, with no ring held, no slider moved and never two rings on the slab. Boron never has one. That record, and k's value, are only tested. (reading.stet)
+- **Writing a reading alters no other, and one of the autopilot's never pushes out one of yours.** Only a notebook that already has 100 drops one: the oldest of the autopilot's, or else the oldest of all. A new slab's number is higher than any that this notebook gave before, even after Clear. (notebook/notebook.stet)
+- Clear does nothing without a yes. (app.stet)
+
+The compiler also checks what each part of the page may call (app.stet, lab.stet, package.stet):
+
+- The function behind an impurity's name never runs time or changes the slab, so it moves no speck.
+- The notebook's files don't use lab.stet, which has the bench.
+- Time passing never chooses a purity, and only through the autopilot does it throw a slab away or ask for the saw. Nothing but time passing writes a reading.
+- Rings are taken and pulled only through grip.stet, and only `lab.first_world` makes a world. It isn't checked that this happens just once.
+
+What the proofs leave out:
+
+- **That anything happens.** A melt that never moved, or a saw that never finished, would keep every rule.
+- **The page.** What each button calls, which finger an event comes from, and what's drawn or written are only tested.
+- **Saving the notebook.** Its rules are proved of the notebook in memory. That each reading is put there, is filed as yours or the autopilot's, and outlasts a reload is only tested. Nor does any proof stop the whole notebook from being replaced: if the saved one can't be read, the next reading starts a new one, from Slab 1.
 
 ## What's only tested
 
 - That refining works: a calm pass herds copper and gallium to the far end, boron gathers at the near end, a hurried pass leaves stripes, the dirty end is a length of the slab, and the currents keep a pool that stands still evenly mixed. These tests use fixed seeds.
 - What the sliders teach. From 4 to 18 mm/s, a slower or wider first pass leaves no more copper or gallium in the left half, give or take 40 specks in an average of five slabs. The gate compares 16 settings, and slow/every_setting.sh all of them. On drawn slabs and green settings, a pass removes over half of that copper, and leaves no stripes and no streak. At the four corners of those settings, three passes mark 150 mm at 99.9%.
-- The figures that the proofs are given: that the counts are 2,000 of copper, 1,600 of gallium and 300 of boron, that each purity's percentage matches its limit, and that the limits on the rings and the shelf are five.
+- The figures that the proofs are given: that the counts are 2,000 of copper, 1,600 of gallium and 300 of boron, that each purity's percentage matches its limit, that a piece's length is 2 mm for each column, and that the limits on the rings and the shelf are five.
 - How the rings move and melt the slab. On drawn lists of moves, with any number of them in one step, the rings stay in order, are apart after each step, never leap, give their true speeds, and all leave once they're let go.
 - How passes are counted, when a pool fills up, the rest of the autopilot, and that the saw finishes or is called off when it should.
 - What a melt's record says: "mixed", "by hand", how many rings there were, and whether it was the slab's first. k's value, on the ticket's counts and on counts that lie on a curve. That the help's challenge can be met, by fifteen rings at 18 mm/s with a 20 mm band.

@@ -4,9 +4,10 @@ import test_tabs { BrowserTab, TestColor, css, open_blank_tab, wait }
 
 pub type Viewer { pub tab: BrowserTab, left: F64, top: F64, scale: F64 }
 
-pub fn Viewer.new(width: Int = 900, height: Int = 640) -> Viewer {
+pub fn Viewer.new(width: Int = 900, height: Int = 640, is_phone: Bool = false) -> Viewer {
   tab = open_blank_tab()
   tab.add_gpu()
+  if is_phone { tab.add_touch_screen() }
   tab.resize(width, height)
   tab.set_gpu_drawing(false)
   tab.set_frame_rate(10)
@@ -39,6 +40,24 @@ pub fn Viewer.touch_at(self, finger: Int, x: F64, y: F64 = 12.0) {
 
 pub fn Viewer.slide_to(self, finger: Int, x: F64, y: F64 = 12.0) {
   @tab.finger_move(css("canvas"), @left + x * @scale, @top + y * @scale, finger)
+}
+
+// Puts a finger down, slides it this many pixels to the right and down, and lifts it. This says
+// whether the page scrolled, apart from bringing the picture into view beforehand.
+pub fn Viewer.swipe_scrolls(self, x: F64, y: F64, right: F64 = 0.0, down: F64 = 0.0) -> Bool {
+  @touch_at(1, x, y)
+  before = @tab.bounding_box(css("canvas"))
+  @slide_to(1, x + right / @scale, y + down / @scale)
+  @tab.finger_up(1)
+  @tab.bounding_box(css("canvas")) != before
+}
+
+// The cells of each row in the notebook, newest first.
+pub fn Viewer.readings(self) -> List<List<Text>> {
+  @tab.click("Notebook")
+  listed = @tab.texts(css(".readings td")).chunks(10).map(cells => cells.list())
+  @tab.click("Close")
+  listed
 }
 
 pub fn Viewer.color(self, x: F64, y: F64) -> TestColor {

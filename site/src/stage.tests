@@ -56,3 +56,32 @@ test "a swipe that scrolls leaves the saw waiting, and a sideways drag on the sl
   wait(2s)
   expect viewer.readings()[0][3] == "by hand"
 }
+
+// The rail is at -10.5 and the bracket at 31.5. 24 mm is 12 cells, and the slab has 120.
+test "wherever a touch begins and whichever way it goes, it scrolls or takes a ring, never both" {
+  set_time_limit(10m)
+  viewer = Viewer(width: 844, height: 340, is_phone: true)
+  viewer.tab.press("p")
+  for x in [-13.0, -11.0, 60.0, 131.0, 133.0] {
+    for y in [-11.5, -9.5, 12.0, 30.5, 32.5] {
+      is_near_slab = -12.0 < x < 132.0 and -10.5 < y < 31.5
+      for (right, down) in [(0.0, -30.0), (10.0, 30.0), (30.0, 0.0), (0.0, 0.0)] {
+        // Taking a ring turns this off.
+        if not viewer.tab.is_checked("Autopilot") { viewer.tab.click("Autopilot") }
+        viewer.tab.scroll_by(css("main"), 0.0, -1000.0)
+        scrolls = viewer.swipe_scrolls(x, y, right: right, down: down)
+        takes_ring = not viewer.tab.is_checked("Autopilot")
+        expect not (scrolls and takes_ring)
+        expect takes_ring == is_near_slab and scrolls == (not is_near_slab and down != 0.0)
+      }
+    }
+  }
+}
+
+test "the mouse takes a ring above the rail and far past an end, where a finger wouldn't" {
+  set_time_limit(5m)
+  viewer = Viewer(width: 844, height: 340)
+  (x, y) = each((-42.0, 12.0), (60.0, -13.0))
+  viewer.press_at(x, y)
+  expect not viewer.tab.is_checked("Autopilot")
+}

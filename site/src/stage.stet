@@ -4,6 +4,7 @@ import browser
 import gpu
 import graphics
 import shading { Vec2, vec2 }
+import ./grip { Hand }
 import ./lab
 import ./labels { Labels }
 import ./picture/layout
@@ -12,6 +13,9 @@ import ./tempo
 
 var screen: HTMLCanvasElement? = none
 var has_gpu: Bool? = none
+
+// A touch that has just landed near the slab, and where along the rail it is.
+var landing: (Hand, F32)? = none
 
 // A browser may take its GPU away, as after a long sleep, and then have none for a while. The world
 // keeps nothing there, so it goes on from where it was.
@@ -56,10 +60,36 @@ fn place_in_scene(event: PointerEvent) -> Vec2 {
   camera.top_left + vec2(F32(event.x), F32(event.y)) / size * camera.size
 }
 
-// A press on the chart or the shelf does nothing.
+// A press on the chart or the shelf does nothing. A finger or a pen may be meant to scroll, so it
+// has to be near the slab.
 fn press(event: PointerEvent) {
   at = place_in_scene(event)
-  if event.button == 0 and at.y < layout.bracket_y { lab.grab(:pointer(event.id), at.x) }
+  if event.button != 0 or at.y >= layout.bracket_y { return }
+  if event.touch or event.pen {
+    if not layout.is_near_slab(at) { return }
+    @landing = (:pointer(event.id), at.x)
+  }
+
+  // A finger waits for `claim_touch`, which not every pen gets to.
+  if not event.touch { lab.grab(:pointer(event.id), at.x) }
+}
+
+// A finger takes a ring only once the browser has agreed not to scroll by it. The browser refuses
+// while the page is still gliding from the last swipe.
+fn claim_touch(touch: Event) {
+  (hand, x) = @landing.take() else return
+  touch.prevent_default()
+  if touch.default_prevented { lab.grab(hand, x) }
+}
+
+fn release(event: PointerEvent) {
+  @landing = none
+  lab.let_go(:pointer(event.id))
+}
+
+fn mount(canvas: HTMLCanvasElement) {
+  @screen = canvas
+  canvas.on_touchstart(touch => claim_touch(touch))
 }
 
 pub view Stage() {
@@ -68,11 +98,11 @@ pub view Stage() {
       role="application"
       tabindex="0"
       aria-label="A slab of crystal, speckled with impurities, and the ring heaters that melt it. Press on it and drag to guide a ring, or use the arrow keys and Space."
-      on.mount={@screen = element}
+      on.mount={mount(element)}
       on.pointerdown={press(event)}
       on.pointermove={lab.pull(:pointer(event.id), place_in_scene(event).x)}
-      on.pointerup={lab.let_go(:pointer(event.id))}
-      on.pointercancel={lab.let_go(:pointer(event.id))}
+      on.pointerup={release(event)}
+      on.pointercancel={release(event)}
       on.keydown.left.prevent={lab.steer(-1)}
       on.keydown.right.prevent={lab.steer(1)}
       on.keydown.space.prevent={if not event.repeat { lab.toggle_grip() }}

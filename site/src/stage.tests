@@ -2,7 +2,7 @@
 import test_tabs { becomes_true, css, wait }
 import ./seeds { Seeds }
 import ./twin { TwinSeeds }
-import ./viewer { Viewer }
+import ./viewer { Viewer, is_green }
 
 with test_tabs
 
@@ -51,7 +51,7 @@ test "a swipe that scrolls leaves the saw waiting, and a sideways drag on the sl
   wait(300ms)
   viewer.slide_to(1, 90.0)
   viewer.look_after(1s)
-  expect viewer.sees_melt(90.0) and not viewer.sees_melt(60.0)
+  expect is_green(viewer.color(90.0, -10.5)) and not viewer.sees_melt(60.0)
   viewer.tab.finger_up(1)
   wait(2s)
   expect viewer.readings()[0][3] == "by hand"

@@ -2,6 +2,7 @@
 // corner.
 import shading { Camera2d, Vec2, vec2 }
 import ../cells
+import ../rail { overrun }
 
 pub const slab_size = vec2(F32(cells.columns), F32(cells.rows))
 pub const axis_y: F32 = slab_size.y / 2
@@ -11,6 +12,11 @@ pub const chart_floor: F32 = 48
 pub const chart_height: F32 = 14
 pub const shelf_y: F32 = 59
 pub const shelf_scale: F32 = 0.2
+
+// From the rail down to the bracket, and as far past each end as a ring goes.
+pub fn is_near_slab(at: Vec2) -> Bool {
+  rail_y <= at.y < bracket_y and -overrun <= at.x <= slab_size.x + overrun
+}
 
 // The middle of a place on the shelf.
 pub fn slot_x(slot: F32) -> F32 { 10 + slot * 25 }

@@ -85,3 +85,19 @@ test "the mouse takes a ring above the rail and far past an end, where a finger 
   viewer.press_at(x, y)
   expect not viewer.tab.is_checked("Autopilot")
 }
+
+test "a swipe that begins on any of the controls scrolls or works it, never both" {
+  set_time_limit(5m)
+  viewer = Viewer(width: 844, height: 340, is_phone: true)
+  tab = viewer.tab
+  tab.press("p")
+  for control in ["Motor", "Band", "99.9%", "4×", "Autopilot", "Send a ring", "New slab"] {
+    before = tab.screen()
+    tab.scroll_by(css("main"), 0.0, 1000.0)
+    tab.finger_down(control, 5.0, 2.0)
+    place = tab.bounding_box(control)
+    tab.finger_move(control, 5.0, 32.0)
+    tab.finger_up()
+    expect (tab.bounding_box(control) != place) != (tab.screen() != before)
+  }
+}

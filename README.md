@@ -3,7 +3,7 @@
 A zone refining bench, drawn in the browser by WebGPU. A cloudy slab holds 3,900 specks of impurity. Ring heaters melt narrow bands in it, and as a band moves on and refreezes, most of the copper and gallium travel with the liquid. Boron prefers the solid, and creeps the other way. After a few passes the middle is clear, and you can saw it out and put it on the shelf.
 
 - **Press on the slab** to close a ring round it, and **drag** it either way. Let go, and the motor takes over. There can be five rings at once.
-- **On a touch screen,** a finger or a pen that lands near the slab takes a ring and doesn't scroll, whichever way it then goes. Near is from the rail down to the bracket, and up to 24 mm past either end. Anywhere else it can only scroll, and so can a finger that lands while the page is still gliding.
+- **On a touch screen,** a finger or a pen that lands near the slab takes a ring and doesn't scroll, whichever way it then goes. Near is from the rail down to the bracket, and up to 24 mm past either end. Elsewhere on the picture it can only scroll, and so can a finger that lands while the page is still gliding. One that lands on a slider sets it, and doesn't scroll.
 - **By the keyboard,** Tab to the picture. The arrow keys choose a place, and Space takes a ring there. They then drag it at about the motor's speed, until Space or Tab lets go.
 - **Don't hurry.** Above 18 mm/s a ring's lamp starts to turn red, and the crystal traps more and more impurities. By 28 mm/s it leaves them in stripes.
 - **Choose a purity,** and the longest piece that meets it is marked. **Saw it off** lets the rings finish, and then cuts the piece that's marked by then.
@@ -124,7 +124,7 @@ What the proofs leave out:
 - The notebook on the page: which slab a reading is filed under, whether it's the autopilot's, the list, the CSV, a reload, two tabs and a browser that won't save. The plot's points and curves are read back against its own axes. A notebook of 100 readings is worked by keyboard at 320 px. Two tabs that save within a few milliseconds of each other could lose one's reading, since a browser has no lock on this storage.
 - The page's figures. On one slab, the mark's length and place and the legend's three counts are exactly those of a second world that's given the same moves, both under the saw and in the middle of a pass at each purity.
 - One impurity's bracket on the page: its color, its place and its label, and that the legend, the saw and the shelf still go by the mark. In mid-pass, each name and purity gives exactly the piece of a second world whose names nobody pressed. At 320 px its label is whole, and the legend's dots touch no words.
-- That a touch scrolls the page or takes a ring, and never both, on each side of every edge of the area near the slab. A pen, and a finger on a gliding page, have no test in the gate.
+- That a touch scrolls the page or works the bench, and never both, on each side of every edge of the area near the slab, and on each kind of control. A pen, and a finger on a gliding page, have no test in the gate.
 - The controls: two pointers at once, guiding a ring by the keyboard, keys that are held down, that Send a ring, Saw it off and New slab keep the focus, and that Tab reaches every tip.
 - What's shown. site/src/app.tests opens the page with a GPU, looks for the slab, the melt, the specks, the rings, the mark, the chart, the saw and the shelf, and reads the labels. That GPU is in software, so the frame rate on a real one hasn't been measured.
 

@@ -44,7 +44,8 @@ main > footer { display: grid; gap: 0.6rem; padding: 0.7rem 1.5rem 0.9rem; borde
 .control { display: grid; gap: 0.25rem; font-size: 0.8rem; font-weight: 400; color: #a5b4cc; }
 .control b:not(.danger) { color: #eef5ff; }
 label.control { width: 9rem; }
-.control input { height: 2rem; }
+/* A slider jumps to a finger as soon as that lands, so the finger mustn't go on to scroll. */
+.control input { height: 2rem; touch-action: none; }
 .controls .row { justify-content: center; }
 .controls .row label { margin-inline-end: 0.75rem; }
 .coach { margin: 0; text-align: center; font-size: 1rem; color: #ffd9b0; }

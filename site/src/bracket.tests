@@ -62,6 +62,8 @@ test "a raw slab is all pure enough for boron alone, and none of it is for coppe
 
   // There's still nothing to saw.
   expect viewer.tab.is_disabled("Saw it off")
+  for key in ["enter", "s"] { viewer.tab.press_in("Saw it off", key) }
+  expect viewer.text(".mark") == "Boron alone: 240 mm"
 
   for target in ["Pause", "99.99%", css(".copper")] { viewer.tab.click(target) }
   expect viewer.text(".mark") == "Copper alone: nothing yet"
@@ -181,6 +183,49 @@ test "with copper alone on view, the legend, the saw and the shelf still go by t
   wait(7s)
   expect viewer.text(".kept b") == "{marked} mm"
   expect viewer.text(".mark").starts_with("Copper alone: ")
+}
+
+fn expect_nothing_sawn(viewer: Viewer) {
+  wait(10s)
+  expect viewer.tab.count(css(".entry[aria-pressed=true], .kept")) == 0
+  expect viewer.text(".mark").starts_with("Keep ") and viewer.text(".passes") != "0.0 passes"
+}
+
+test "with copper alone on view, Saw it off shows the mark, and only a second press saws"
+    with Seeds = TwinSeeds {} {
+  set_time_limit(10m)
+  viewer = at_a_new_slab()
+  for _ in 0..3 { sweep(viewer) }
+  for target in ["99.99%", css(".copper")] { viewer.tab.click(target) }
+  expect 200 <= labelled_length(viewer) <= 212
+
+  viewer.tab.click("Saw it off")
+  expect_nothing_sawn(viewer)
+  marked = viewer.marked_millimeters()
+  expect marked < 20
+
+  viewer.tab.click("Saw it off")
+  always(() => not viewer.text(".coach").contains("band"), () => wait(6s))
+  wait(1s)
+  expect viewer.text(".kept b") == "{marked} mm"
+}
+
+test "holding down S, or a key on Saw it off, is just one press" {
+  set_time_limit(10m)
+  viewer = at_a_new_slab()
+  viewer.tab.click("99.9%")
+  sweep(viewer)
+  for key in ["s", "enter", "space"] {
+    viewer.tab.click(css(".copper"))
+    viewer.tab.focus("Saw it off")
+    viewer.tab.key_down(key)
+    for _ in 0..3 { viewer.tab.key_repeat(key) }
+    viewer.tab.key_up(key)
+    expect_nothing_sawn(viewer)
+  }
+
+  viewer.tab.press("s")
+  expect becomes_true(10s, () => viewer.tab.count(css(".kept")) == 1)
 }
 
 data ChosenSeeds { seed: Int }

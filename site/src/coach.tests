@@ -21,3 +21,11 @@ test "a fast motor's ring isn't called hurried while a held one keeps it still" 
   for _ in 0..3 * 60 { world.step(Settings { speed: 20, band: 12 }) }
   expect world.rail.rings.size == 2 and advice(world).starts_with("Ease it")
 }
+
+test "the coach doesn't say that the saw is waiting for a band on a cold slab" {
+  var world = World(1)
+  world.choose(:fair)
+  while not world.is_still() { world.step(Settings { speed: 9, band: 12 }) }
+  world.saw()
+  expect world.phase == :cooling and not advice(world).contains("band")
+}

@@ -2,6 +2,7 @@
 import widgets/dialog { ConfirmDialog }
 import widgets/tooltips { Tooltips }
 import ./autopilot
+import ./bracket
 import ./coach
 import ./controls { Controls }
 import ./grip { Grip }
@@ -22,7 +23,7 @@ claim never uses World.new except [lab.first_world]
 claim never uses World.discard_slab except [lab.discard_slab, autopilot.act]
 
 // The same goes for the saw, and only the person chooses a purity.
-claim never uses World.saw except [lab.saw, autopilot.act]
+claim never uses World.saw except [bracket.press_saw, autopilot.act]
 claim never uses World.choose except [lab.choose]
 
 // Nothing guides a ring without saying whose hand it is.

@@ -1,5 +1,5 @@
-// Chooses the one piece that's bracketed. Only the picture and its labels go by this, and the saw
-// goes by the mark.
+// Chooses the one piece that's bracketed. The saw goes by the mark, so a person can ask for it only
+// while that's the piece.
 import ./assay { Piece, is_best, longest_piece_alone }
 import ./impurity { Kind }
 import ./world { World }
@@ -31,6 +31,14 @@ pub fn Bracket.new(world: World, spotlight: Kind?) -> Bracket {
   }
 
   Bracket { alone: none, piece: world.mark }
+}
+
+// What Saw it off does, by its button or its key.
+pub fn press_saw(edit world: World, edit spotlight: Kind?) {
+  // Nobody sets the saw going while they're shown some other piece.
+  claim identical(world, old world) or Bracket(old world, old spotlight).piece == world.mark
+
+  world.saw()
 }
 
 pub fn Bracket.label(self) -> Text {

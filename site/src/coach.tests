@@ -29,3 +29,18 @@ test "the coach doesn't say that the saw is waiting for a band on a cold slab" {
   world.saw()
   expect world.phase == :cooling and not advice(world).contains("band")
 }
+
+test "all through the saw's wait, the coach speaks of a band just while there's a ring or a melt" {
+  set_time_limit(2m)
+  settings = Settings { speed: 9, band: F32(each(8, 20)) }
+  var world = World(1)
+  world.choose(:fair)
+  for _ in 0..each(8, 14, 18) * 60 { world.step(settings) }
+  world.saw()
+  expect world.phase == :cooling
+  while world.phase != :shelving {
+    has_band = not world.rail.rings.is_empty() or world.furnace.slab.molten.has(true)
+    expect advice(world).contains("band") == has_band
+    world.step(settings)
+  }
+}

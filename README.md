@@ -27,11 +27,13 @@ These must always hold:
 
 - The piece shown for one impurity meets the chosen purity, counting that impurity alone, and no longer piece does.
 - Pressing an impurity's name moves no speck.
+- The saw cuts only the mark.
 
-The ticket didn't say what else should follow the bracket, so nothing does:
+The saw, the shelf, the autopilot, the notebook and the legend's counts "in the piece" go by the mark, which counts all three impurities:
 
-- The saw, the shelf, the autopilot, the notebook and the legend's counts "in the piece" still go by the mark, which counts all three impurities. So Saw it off can be unavailable under "Boron alone: 240 mm". Where the coach would suggest sawing, it gives the mark's length.
-- Once the saw starts, the bracket goes back to the mark, so that what's cut is what's shown. The impurity stays alone on view, and gets its bracket back on the next slab.
+- **Saw it off, or S, only puts all three back on view,** so that you see the mark. A second press saws, and holding a key down isn't a second press.
+- With no mark it's unavailable and does nothing, even under "Boron alone: 240 mm". Where the coach would suggest sawing, it gives the mark's length.
+- The autopilot saws without changing the view, and so does a saw that was already waiting when a name was pressed. Once it starts, the bracket goes back to the mark. The impurity stays alone on view, and gets its bracket back on the next slab.
 
 ## The notebook
 
@@ -58,7 +60,7 @@ These must always hold:
 - The autopilot counts the passes that a person has already made, and makes up the rest of the ten.
 - A ring belongs to the finger, mouse or keyboard that last took hold of one. The others don't move it or drop it.
 - A ring's lamp shows how fast it really goes, even while another ring shoves it or holds it up.
-- While the saw waits for the rings, 1× runs at 4×.
+- While the saw waits for the rings, 1× runs at 4×. The coach speaks of waiting for a band only while there's a ring or a melt.
 - Taking a ring or sending one calls off a saw that's waiting. If there's no room to send one, nothing happens. If nothing is marked once the rings have finished, the saw gives up.
 - The shelf holds the last five pieces, and is emptied by a reload. It gives whole passes.
 - New slab doesn't ask first.
@@ -89,6 +91,7 @@ The pieces:
 
 The rings and the saw:
 
+- **Saw it off starts the saw only while all three impurities are on view, so the bracket's piece is the mark.** With one alone, it shows all three and leaves the bench as it was. While it's unavailable it does nothing. That a held key is one press is only tested. (bracket.stet)
 - The saw runs only on a slab that's all solid and has no rings, and nothing that you do disturbs it. No ring is held while it waits. (world.stet)
 - There are never more than five rings, and at most one is held. (rail.stet)
 - Only the finger, mouse or keyboard that last took hold can pull a held ring or let it go, though Saw it off also lets it go. (grip.stet)

@@ -175,7 +175,9 @@ test "with copper alone on view, the legend, the saw and the shelf still go by t
   expect labelled_length(viewer) > marked and viewer.text(".entry small") == counts
   expect viewer.text(".coach")
     == "With all three impurities, the piece is {marked} mm. That's what the saw would cut."
-  viewer.tab.click("Saw it off")
+
+  // Copper is pressed again while the saw waits.
+  for target in ["Saw it off", "Saw it off", css(".copper")] { viewer.tab.click(target) }
   expect becomes_true(10s, () => viewer.tab.is_disabled("New slab"))
   viewer.look_after(200ms)
   expect viewer.text(".mark") == "Keep {marked} mm" and drawn_cuts(viewer, is_white) == cuts
@@ -263,4 +265,16 @@ test "on a phone the label is whole, with 2 mm at the right end or with no piece
     with Seeds = ChosenSeeds { seed: 636 } {
   set_time_limit(5m)
   expect_whole_labels(119.0)
+}
+
+test "the autopilot saws the mark while copper is alone on view, and leaves it alone" {
+  set_time_limit(10m)
+  viewer = at_a_new_slab()
+  for target in [css(".copper"), "4×", "Autopilot"] { viewer.tab.click(target) }
+  wait(20s)
+  expect becomes_true(5s, () => viewer.text(".kept b") != "")
+  [reading] = viewer.readings() else panic("there should be one reading")
+  expect reading[1..3] == ["10.0", "76.7 s"] and reading[6] == viewer.text(".kept b")
+  wait(500ms)
+  expect viewer.text(".mark").starts_with("Copper alone: ")
 }

@@ -8,6 +8,8 @@ pub fn advice(world: World, spotlight: Kind? = none) -> Text {
   match world.phase {
     :loading => "Here comes a raw slab."
     :refining => while_refining(world, spotlight)
+    :cooling if world.rail.rings.is_empty() and world.furnace.slab.is_solid() =>
+      "The saw is getting ready."
     :cooling => "The saw is waiting for the last band to freeze."
     :sawing | :shelving => "That's the longest piece that is {world.purity.title} pure."
   }

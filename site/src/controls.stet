@@ -101,7 +101,13 @@ view Actions() {
     <button aria-disabled={not @can_send} on.click={lab.send_ring()}>
       <Icon name={icons.flame}/>"Send a ring"
     </button>
-    <button class="primary" aria-disabled={not @can_saw} on.click={lab.saw()}>
+    <button
+      class="primary"
+      aria-disabled={not @can_saw}
+      on.click={lab.saw()}
+      // While Enter is held down, a browser clicks again and again.
+      on.keydown={if event.repeat and event.key == "Enter" { event.prevent_default() }}
+    >
       <Icon name={icons.gem}/>"Saw it off"
     </button>
     <button class="ghost" aria-disabled={not @takes_rings} on.click={lab.discard_slab()}>

@@ -21,7 +21,7 @@ pub fn press(key: KeyEvent) {
   shortcut = @listener.press(key, commands) else return
   match shortcut {
     :send_ring => lab.send_ring()
-    :saw => lab.saw()
+    :saw => if not key.repeat { lab.saw() }
     :new_slab => lab.discard_slab()
     :pause => if not key.repeat { toggle(:paused) }
     :hurry => if not key.repeat { toggle(:fast) }
@@ -51,7 +51,8 @@ pub view Help() {
         </p>
         <p>
           "Press an impurity's name, and the bracket shows the longest piece that would meet that "
-          "purity if it were the only one. The saw, and the counts in the piece, still go by all three."
+          "purity if it were the only one. The saw still goes by all three, so Saw it off first "
+          "puts them back on view, with the piece that it would cut. A second press saws."
         </p>
         <p>
           "In the chart, only the top of a bar can be read on the scale. Its colors are shares of the "

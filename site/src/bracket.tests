@@ -162,17 +162,16 @@ test "with time stopped in mid-pass, each name and purity gives just its piece, 
   expect_same_piece(viewer, twin)
 }
 
-test "with copper alone on view, the legend, the saw and the shelf still go by the mark"
+test "with copper alone on view, the saw and the shelf still go by the mark"
     with Seeds = TwinSeeds {} {
   set_time_limit(5m)
   viewer = at_a_new_slab()
   viewer.tab.click("99.9%")
   sweep(viewer)
   (marked, cuts) = (labelled_length(viewer), labelled_cuts(viewer))
-  counts = viewer.text(".entry small")
 
   viewer.tab.click(css(".copper"))
-  expect labelled_length(viewer) > marked and viewer.text(".entry small") == counts
+  expect labelled_length(viewer) > marked
   expect viewer.text(".coach")
     == "With all three impurities, the piece is {marked} mm. That's what the saw would cut."
 
@@ -200,6 +199,8 @@ test "with copper alone on view, Saw it off shows the mark, and only a second pr
   for _ in 0..3 { sweep(viewer) }
   for target in ["99.99%", css(".copper")] { viewer.tab.click(target) }
   expect 200 <= labelled_length(viewer) <= 212
+  copper = viewer.text(".copper small").cut(' ').0.to_int() else panic("copper has no count")
+  expect 24 <= copper <= labelled_length(viewer) / 2
 
   viewer.tab.click("Saw it off")
   expect_nothing_sawn(viewer)
@@ -228,6 +229,23 @@ test "holding down S, or a key on Saw it off, is just one press" {
 
   viewer.tab.press("s")
   expect becomes_true(10s, () => viewer.tab.count(css(".kept")) == 1)
+}
+
+test "under boron's bracket the legend counts the whole raw slab, and can be read on a phone"
+    with Seeds = TwinSeeds {} {
+  set_time_limit(5m)
+  viewer = at_a_new_slab(width: 320)
+  viewer.tab.click(css(".boron"))
+  expect viewer.text(".mark") == "Boron alone: 240 mm"
+  expect viewer.text(".entry small") == "2,000 in the piece | 1,600 in the piece | 300 in the piece"
+
+  for width in [320, 360, 401, 801] {
+    viewer.tab.resize(width, 640)
+    expect not viewer.tab.overflows_horizontally(css("html, .entry, .entry small"))
+  }
+
+  viewer.tab.click(css(".boron"))
+  expect viewer.text(".entry small") == "no piece yet | no piece yet | no piece yet"
 }
 
 data ChosenSeeds { seed: Int }

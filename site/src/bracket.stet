@@ -33,6 +33,18 @@ pub fn Bracket.new(world: World, spotlight: Kind?) -> Bracket {
   Bracket { alone: none, piece: world.mark }
 }
 
+// How many specks of one kind are in the piece, whichever kind that was judged by.
+pub fn Bracket.count(self, world: World, kind: Kind) -> Size? {
+  claim (result is none) == (@piece is none)
+  claim if @piece is some(piece) {
+    result == world.furnace.slab.specks.count(
+      speck => speck.kind == kind and piece.from <= speck.place.column() < piece.to
+    )
+  }
+
+  if world.mark is none { none } else { world.count_marked(kind) }
+}
+
 // What Saw it off does, by its button or its key.
 pub fn press_saw(edit world: World, edit spotlight: Kind?) {
   // Nobody sets the saw going while they're shown some other piece.

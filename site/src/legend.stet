@@ -23,8 +23,7 @@ pub view Legend() {
 
 view Entry(kind: Kind) {
   live total = lab.world.furnace.slab.specks.count(speck => speck.kind == kind)
-  live marked = lab.world.count_marked(kind)
-  live has_mark = lab.world.mark is not none
+  live in_piece = lab.bracket.count(lab.world, kind)
 
   <button
     class="plain entry {kind.name}"
@@ -35,7 +34,7 @@ view Entry(kind: Kind) {
     <span class="dot"></span>
     <b>"{kind.title} {@total.with_commas()}"</b>
     <small>
-      if @has_mark { "{@marked.with_commas()} in the piece" } else { "no piece yet" }
+      if @in_piece is some(count) { "{count.with_commas()} in the piece" } else { "no piece yet" }
     </small>
   </button>
 }

@@ -29,9 +29,11 @@ pub fn expect_same_piece(viewer: Viewer, twin: World) {
   piece = twin.mark else panic("the twin has nothing marked")
   expect viewer.marked_millimeters() == 2 * (piece.to - piece.from)
   expect viewer.place_of(".mark").is_near(F64(piece.from + piece.to) / 2.0, 0.25)
+  expect_counts(viewer, twin, piece.from, piece.to)
+}
 
-  counts =
-    [Kind.copper, :gallium, :boron].map(kind => count_between(twin, kind, piece.from, piece.to))
+fn expect_counts(viewer: Viewer, twin: World, from: Int, to: Int) {
+  counts = [Kind.copper, :gallium, :boron].map(kind => count_between(twin, kind, from, to))
   expect viewer.text(".entry small")
     == counts.map(count => "{count.with_commas()} in the piece").join(" | ")
 }
@@ -52,7 +54,9 @@ pub fn expect_same_piece_alone(viewer: Viewer, twin: World, kind: Kind) {
   if first_pure_piece(twin, kind) is some((from, length)) {
     expect viewer.text(".mark") == "{kind.title} alone: {2 * length} mm"
     expect viewer.place_of(".mark").is_near(F64(from) + F64(length) / 2.0, 0.25)
+    expect_counts(viewer, twin, from, from + length)
   } else {
+    expect viewer.text(".entry small") == "no piece yet | no piece yet | no piece yet"
     expect viewer.text(".mark") == "{kind.title} alone: nothing yet"
   }
 }

@@ -21,15 +21,15 @@ slow/every_setting.sh            # compares first passes at every green setting
 
 ## One impurity alone
 
-While one impurity is shown alone, the bracket is round the longest piece that would meet the chosen purity if that impurity were the only one. It takes the mark's place, in that impurity's color, and reads "Copper alone: 206 mm", or "Copper alone: nothing yet" with no bracket. Pieces are judged as they are for the mark. It follows a pass, carries over to a new slab, and moves at once for another purity or name, even while time is stopped.
+While one impurity is shown alone, the bracket is round the longest piece that would meet the chosen purity if that impurity were the only one. It takes the mark's place, in that impurity's color, and reads "Copper alone: 206 mm", or "Copper alone: nothing yet" with no bracket. Pieces are judged as they are for the mark. It follows a pass, carries over to a new slab, and moves at once for another purity or name, even while time is stopped. The legend's three counts are those of the bracketed piece, and it says "no piece yet" only when there's none.
 
 These must always hold:
 
 - The piece shown for one impurity meets the chosen purity, counting that impurity alone, and no longer piece does.
 - Pressing an impurity's name moves no speck.
-- The saw cuts only the mark.
+- The legend counts the piece that's bracketed, and the saw cuts only the mark.
 
-The saw, the shelf, the autopilot, the notebook and the legend's counts "in the piece" go by the mark, which counts all three impurities:
+The saw, the shelf, the autopilot and the notebook go by the mark, which counts all three impurities:
 
 - **Saw it off, or S, only puts all three back on view,** so that you see the mark. A second press saws, and holding a key down isn't a second press.
 - With no mark it's unavailable and does nothing, even under "Boron alone: 240 mm". Where the coach would suggest sawing, it gives the mark's length.
@@ -64,7 +64,7 @@ These must always hold:
 - Taking a ring or sending one calls off a saw that's waiting. If there's no room to send one, nothing happens. If nothing is marked once the rings have finished, the saw gives up.
 - The shelf holds the last five pieces, and is emptied by a reload. It gives whole passes.
 - New slab doesn't ask first.
-- No bracket shows while a slab is on its way in or out. Near an end of the slab, a label that would be cut off moves inward.
+- No bracket shows while a slab is on its way in or out, though the legend counts its piece. Near an end of the slab, a label that would be cut off moves inward.
 - Only what happens while some of the slab is molten counts toward "mixed" and "by hand", and it counts even while time is stopped. So a ring that's placed and let go before it melts anything is the motor's.
 - A ring that hasn't reached the slab when the melt ends doesn't cost that reading its k.
 - A slab's number is never given out again, even after Clear, or when its only reading was the autopilot's and found no room.
@@ -86,7 +86,7 @@ The pieces:
 
 - **The mark meets the chosen purity, and no longer piece does.** Of two equally long, it's the left one. There's no mark only if no piece meets the purity. The mark is never out of date, and the purity changes only when you choose one. (assay.stet, world.stet)
 - **The piece for one impurity follows the same rule, counting that impurity alone.** It's never shorter than the mark. With all the impurities on view, or while the saw cuts, the bracket's piece is the mark. (assay.stet, bracket.stet)
-- The counts that the legend is given for "in the piece" are the mark's true ones, even while the bracket is round another piece. (world.stet)
+- The counts that the legend is given for "in the piece" are the true ones of the bracket's piece, and it's given none only if there's no such piece. (bracket.stet)
 - **The piece on the shelf is the one that was marked when the saw started.** It has the purity that was chosen then, and its true count of specks, which that purity allows. Earlier pieces stay as they were, and only a full shelf loses its oldest. Nothing else changes the shelf. (world.stet, shelf.stet)
 
 The rings and the saw:
@@ -126,7 +126,7 @@ What the proofs leave out:
 - What a melt's record says: "mixed", "by hand", how many rings there were, and whether it was the slab's first. k's value, on the ticket's counts and on counts that lie on a curve. That the help's challenge can be met, by fifteen rings at 18 mm/s with a 20 mm band.
 - The notebook on the page: which slab a reading is filed under, whether it's the autopilot's, the list, the CSV, a reload, two tabs and a browser that won't save. The plot's points and curves are read back against its own axes. A notebook of 100 readings is worked by keyboard at 320 px. Two tabs that save within a few milliseconds of each other could lose one's reading, since a browser has no lock on this storage.
 - The page's figures. On one slab, the mark's length and place and the legend's three counts are exactly those of a second world that's given the same moves, both under the saw and in the middle of a pass at each purity.
-- One impurity's bracket on the page: its color, its place and its label, and that the legend, the saw and the shelf still go by the mark. In mid-pass, each name and purity gives exactly the piece of a second world whose names nobody pressed. At 320 px its label is whole, and the legend's dots touch no words.
+- One impurity's bracket on the page: its color, its place and its label, and that the saw and the shelf go by the mark. In mid-pass, each name and purity gives exactly the piece and the counts of a second world whose names nobody pressed. At 320 px its label and the counts are whole, and the legend's dots touch no words.
 - That a touch scrolls the page or works the bench, and never both, on each side of every edge of the area near the slab, and on each kind of control. A pen, and a finger on a gliding page, have no test in the gate.
 - The controls: two pointers at once, guiding a ring by the keyboard, keys that are held down, that Send a ring, Saw it off and New slab keep the focus, and that Tab reaches every tip.
 - What's shown. site/src/app.tests opens the page with a GPU, looks for the slab, the melt, the specks, the rings, the mark, the chart, the saw and the shelf, and reads the labels. That GPU is in software, so the frame rate on a real one hasn't been measured.

@@ -526,3 +526,10 @@ test "the help says that the chart's colors are shares of the bar" {
   tab.click("How it works")
   expect tab.has_text(css("dialog"), "Its colors are shares of the bar")
 }
+
+test "the help says what the legend counts, and that Saw it off shows the mark first" {
+  tab = open_tab("/")
+  tab.click("How it works")
+  expect tab.has_text(css("dialog"), "The counts in the piece are those of whatever is bracketed.")
+  expect tab.has_text(css("dialog"), "Saw it off first puts them back on view")
+}

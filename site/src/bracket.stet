@@ -42,7 +42,8 @@ pub fn Bracket.count(self, world: World, kind: Kind) -> Size? {
     )
   }
 
-  if world.mark is none { none } else { world.count_marked(kind) }
+  piece = try @piece
+  world.furnace.slab.specks.count(speck => speck.kind == kind and piece.holds(speck))
 }
 
 // What Saw it off does, by its button or its key.

@@ -51,8 +51,9 @@ pub view Help() {
         </p>
         <p>
           "Press an impurity's name, and the bracket shows the longest piece that would meet that "
-          "purity if it were the only one. The saw still goes by all three, so Saw it off first "
-          "puts them back on view, with the piece that it would cut. A second press saws."
+          "purity if it were the only one. The counts in the piece are those of whatever is bracketed. "
+          "The saw still goes by all three, so Saw it off first puts them back on view, with the "
+          "piece that it would cut. A second press saws."
         </p>
         <p>
           "In the chart, only the top of a bar can be read on the scale. Its colors are shares of the "

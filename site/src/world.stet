@@ -1,7 +1,6 @@
 // The whole workshop, apart from how it looks. The page calls these methods.
 import ./assay { Piece, Purity, is_best, longest_pure_piece }
 import ./furnace { Furnace }
-import ./impurity { Kind }
 import ./melt { Melt }
 import ./pools { moved_only_through_melt }
 import ./rail { Rail, Settings }
@@ -85,21 +84,6 @@ pub spec fn World.is_done_with_slab(self) -> Bool {
 // A change of slab is always seen, since the new one is lowered into the chucks.
 spec fn World.has_begun_loading(self) -> Bool {
   @phase == :loading and @steps_in_phase == 0 and @furnace.slab.is_solid() and @rail == Rail()
-}
-
-// How many specks of one kind are in the marked piece.
-pub fn World.count_marked(self, kind: Kind) -> Size {
-  claim result
-    == if @mark is some(piece) {
-      @furnace.slab.specks.count(
-        speck => speck.kind == kind and piece.from <= speck.place.column() < piece.to
-      )
-    } else {
-      0
-    }
-
-  piece = @mark else return 0
-  @furnace.slab.specks.count(speck => speck.kind == kind and piece.holds(speck))
 }
 
 // ## What a person can do

@@ -66,7 +66,8 @@ test "each of several slabs is cut at the purity that was chosen last, and shelv
     world.saw()
     world.choose(purity)
     world.run_until(:sawing)
-    specks = Kind.all.sum(kind => world.count_marked(kind))
+    piece = world.mark else panic("the saw has no mark")
+    specks = world.furnace.slab.specks.count(speck => piece.holds(speck))
     expect specks > 0
     labels.insert(0, (world.mark, purity, specks, passes))
     world.run_until(:refining)

@@ -1,4 +1,5 @@
 // Two tabs that share a browser whose storage fills up.
+import random
 import test_tabs { css, wait }
 import ../viewer { Viewer }
 
@@ -61,4 +62,34 @@ test "once there's room, a tab saves all its readings, and loses none of another
     viewer.tab.reload()
     expect viewer.slabs_and_motors() == all
   }
+}
+
+// Each reading is known by its Band. A test that drew its own steps would take too long with a GPU.
+test "whichever tab sweeps or clears, and whenever the storage is full, just the right readings last" {
+  set_time_limit(15m)
+  var rng = random.new(each(1, 3))
+  viewers = [open_bench(), open_bench()]
+  var kept = List<Text>(), unsaved = [List<Text>(), List<Text>()]
+  for turn in 0..10 {
+    // The last two turns give each tab a chance to save.
+    (tab, is_full) = if turn < 8 { (rng.below(2), rng.below(2) == 0) } else { (turn - 8, false) }
+    viewer = viewers[tab]
+    viewer.tab.set_storage_full(is_full)
+    if not is_full and not kept.is_empty() and turn < 8 and rng.below(3) == 0 {
+      viewer.clear()
+      (kept, unsaved[tab]) = ([], [])
+    } else {
+      viewer.sweep(40, band: 16 + 2 * turn)
+      unsaved[tab].push("{16 + 2 * turn} mm")
+      if not is_full { kept.append(replace(edit unsaved[tab], [])) }
+    }
+
+    for index, shown in viewers {
+      expect shown.readings().map(cells => cells[4]).sorted() == (kept + unsaved[index]).sorted()
+      expect shown.is_warning() == not unsaved[index].is_empty()
+    }
+  }
+
+  viewers[0].tab.reload()
+  expect viewers[0].readings().map(cells => cells[4]).sorted() == kept.sorted()
 }

@@ -42,11 +42,12 @@ The saw, the shelf, the autopilot and the notebook go by the mark, which counts 
 - **k** is given for copper and gallium in a slab's first reading, if just one ring swept the whole slab, at one Band and one Motor speed, and not by hand. It's the hundredth from 0.01 to 1.00 for which C/C₀ = 1 − (1 − k)·exp(−k·x/l) has the least squared error at the middles of the first six slices, and the smaller on a tie. Any other reading says why it has none.
 - **The plot** shows one impurity's C/C₀ in up to three readings, or in the newest until you pick. Its axis is logarithmic, with zero set apart. A reading with a k gets its curve, dashed, which ends one band short of the far end.
 - **It outlasts a reload,** and so does its numbering. It holds 100 readings. Beyond that the oldest of the autopilot's goes, even if that's the new one, or else the oldest of all. **Download** gives CSV, oldest first, with a row for each reading and impurity. **Clear** asks first.
+- **If the browser won't save,** the notebook says so, and the tab keeps its readings until it's reloaded. Once there's room, its next reading saves them all, loses none of another tab's, and ends the warning. The limit of 100 applies as usual. A slab that was numbered while saving failed keeps its number, even if another has it too.
 
 These must always hold:
 
 - A reading is true of the slab at that moment. Its slices add up to 2,000, 1,600 and 300, and its lengths are those that the mark would show.
-- A reading never changes once written, and the autopilot never pushes out one of yours.
+- A reading never changes once written, and the autopilot never pushes out one of yours, saved or not.
 - Using the notebook moves no speck, and changes neither the mark nor the shelf.
 
 ## Where the brief was silent
@@ -67,8 +68,10 @@ These must always hold:
 - No bracket shows while a slab is on its way in or out, though the legend counts its piece. Near an end of the slab, a label that would be cut off moves inward.
 - Only what happens while some of the slab is molten counts toward "mixed" and "by hand", and it counts even while time is stopped. So a ring that's placed and let go before it melts anything is the motor's.
 - A ring that hasn't reached the slab when the melt ends doesn't cost that reading its k.
-- A slab's number is never given out again, even after Clear, or when its only reading was the autopilot's and found no room.
+- While saving works, a slab's number is never given out again, even after Clear, or when its only reading was the autopilot's and found no room.
 - The tabs of one browser share a notebook. If the browser won't save it, or can't read what it saved, the notebook says so, and the bench carries on.
+- A tab that can't save still lists what the others do, and its own readings keep their places among those by age. If two tabs both had unsaved readings, theirs may be out of order.
+- Clear drops this tab's unsaved readings too, but not another's. A Clear that couldn't be saved is saved with the next reading, and spares what other tabs wrote after it.
 - Picking a fourth reading unpicks the first. With none picked, or none of them left, the plot goes back to the newest.
 
 ## What's proved
@@ -101,6 +104,7 @@ The notebook:
 - **A reading is taken just when the slab turns all solid, and is true of the slab then.** Each slice has its true count, and they add up to 2,000, 1,600 and 300. Its lengths are those that would be marked, and its passes and bench time are the slab's. Bench time runs just while something is molten, and is rounded down. (reading.stet, world.stet, furnace.stet)
 - Copper and gallium have a k just if every cell froze once, and the melt was recorded as the slab's first, with no ring held, no slider moved and never two rings on the slab. Boron never has one. That record, and k's value, are only tested. (reading.stet)
 - **Writing a reading alters no other, and one of the autopilot's never pushes out one of yours.** Only a notebook that already has 100 drops one: the oldest of the autopilot's, or else the oldest of all. A new slab's number is higher than any that this notebook gave before, even after Clear. (notebook/notebook.stet)
+- **Merging a tab's unsaved notebook with the saved one loses no reading of either,** apart from those that one of them had dropped or cleared, unless 100 are left. Then one of yours goes only if none of the autopilot's is left. No saved reading is altered, and what the tab had dropped doesn't come back. The readings' order, and that it's the oldest that go, are only tested. (notebook/notebook.stet)
 - Clear does nothing without a yes. (app.stet)
 
 The compiler also checks what each part of the page may call (app.stet, lab.stet, package.stet):
@@ -114,7 +118,7 @@ What the proofs leave out:
 
 - **That anything happens.** A melt that never moved, or a saw that never finished, would keep every rule.
 - **The page.** What each button calls, which finger an event comes from, and what's drawn or written are only tested.
-- **Saving the notebook.** Its rules are proved of the notebook in memory. That each reading is put there, is filed as yours or the autopilot's, and outlasts a reload is only tested. Nor does any proof stop the whole notebook from being replaced: if the saved one can't be read, the next reading starts a new one, from Slab 1.
+- **Saving the notebook.** Its rules are proved of the notebook in memory. That each reading is put there, is filed as yours or the autopilot's, and outlasts a reload is only tested, and so is when a tab merges. Nor does any proof stop the whole notebook from being replaced: if the saved one can't be read, the next reading starts a new one, from Slab 1.
 
 ## What's only tested
 
@@ -124,7 +128,7 @@ What the proofs leave out:
 - How the rings move and melt the slab. On drawn lists of moves, with any number of them in one step, the rings stay in order, are apart after each step, never leap, give their true speeds, and all leave once they're let go.
 - How passes are counted, when a pool fills up, the rest of the autopilot, and that the saw finishes or is called off when it should.
 - What a melt's record says: "mixed", "by hand", how many rings there were, and whether it was the slab's first. k's value, on the ticket's counts and on counts that lie on a curve. That the help's challenge can be met, by fifteen rings at 18 mm/s with a 20 mm band.
-- The notebook on the page: which slab a reading is filed under, whether it's the autopilot's, the list, the CSV, a reload, two tabs and a browser that won't save. The plot's points and curves are read back against its own axes. A notebook of 100 readings is worked by keyboard at 320 px. Two tabs that save within a few milliseconds of each other could lose one's reading, since a browser has no lock on this storage.
+- The notebook on the page: which slab a reading is filed under, whether it's the autopilot's, the list, the CSV, a reload, two tabs and a browser that won't save. In drawn sessions, two tabs sweep and clear while the storage fills and empties, and each lists just the readings that it should. The plot's points and curves are read back against its own axes. A notebook of 100 readings is worked by keyboard at 320 px. Two tabs that save within a few milliseconds of each other could lose one's reading, since a browser has no lock on this storage.
 - The page's figures. On one slab, the mark's length and place and the legend's three counts are exactly those of a second world that's given the same moves, both under the saw and in the middle of a pass at each purity.
 - One impurity's bracket on the page: its color, its place and its label, and that the saw and the shelf go by the mark. In mid-pass, each name and purity gives exactly the piece and the counts of a second world whose names nobody pressed. At 320 px its label and the counts are whole, and the legend's dots touch no words.
 - That a touch scrolls the page or works the bench, and never both, on each side of every edge of the area near the slab, and on each kind of control. A pen, and a finger on a gliding page, have no test in the gate.

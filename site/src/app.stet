@@ -34,6 +34,7 @@ claim never uses World.let_go except [Grip.let_go]
 // Only time passing writes a reading, and the notebook is only cleared after a yes.
 claim never uses desk.write except [lab.tick]
 claim never uses Notebook.write except [desk.write]
+claim never uses Notebook.merge except [desk.catch_up]
 claim never uses Notebook.clear except [desk.clear]
 claim before desk.clear() { dialog.confirm returned true }
 

@@ -1,15 +1,26 @@
 // The notebook's state: what the browser keeps for all of its tabs, and what this one plots.
+import json
 import storage
 import ../impurity { Kind }
 import ../reading { Reading }
 import ./notebook { Notebook }
 import ./picks { Picks }
 
+const storage_key = "notebook"
+
 // The usual notice of a failed save would cover the bench's buttons after every melt.
-live saved = storage.slot("notebook", Notebook(), shows_notice: false)
+live saved = storage.slot(storage_key, Notebook(), shows_notice: false)
+
+// `book` is the notebook as this tab would save it, and `base` is the saved one that it builds on.
+data Draft { base: Notebook, book: Notebook }
+
+// There's one just while saving fails, since the slot then neither hears other tabs nor adds to
+// what they've saved.
+var draft: Draft? = none
+live other_tabs = storage.watch(storage_key, on.outside_change: catch_up())
 
 // The oldest is first.
-pub live entries = @saved.value.entries
+pub live entries = if @draft is some(draft) { draft.book.entries } else { @saved.value.entries }
 pub live is_unreadable = @saved.is_unreadable
 pub live is_unsaved = @saved.has_failed
 
@@ -21,9 +32,40 @@ var slab_number: Int? = none
 
 pub fn write(reading: Reading, is_automatic: Bool) {
   slab = if reading.is_first { none } else { @slab_number }
-  @slab_number = @saved.change(book => book.write(reading, slab, is_automatic))
+  @slab_number = change(book => book.write(reading, slab, is_automatic))
 }
 
 pub fn show(kind: Kind) { @impurity = kind }
 pub fn toggle_pick(id: Int) { @picked.toggle(id, @entries) }
-pub fn clear() { @saved.change(book => book.clear()) }
+pub fn clear() { change(book => book.clear()) }
+
+fn change<R: Owned>(make_change: pure fn(edit Notebook) -> R) -> R {
+  catch_up()
+  answer = if @draft is some(draft) {
+    var book = copy draft.book
+    made = make_change(edit book)
+    @saved.set(book)
+    made
+  } else {
+    @saved.change(make_change)
+  }
+
+  @draft = if @saved.has_failed { Draft { base: stored(), book: @saved.value } } else { none }
+  answer
+}
+
+// Brings what other tabs have saved into the draft.
+fn catch_up() {
+  behind = @draft else return
+  base = stored()
+  var book = base
+  rise = book.merge(behind.base, behind.book)
+  @picked.follow(behind.base.last_id, rise)
+  @draft = Draft { base, book }
+}
+
+// As in the slot, a new notebook stands in for one that's missing or can't be read.
+fn stored() -> Notebook {
+  text = Storage.get(:local, storage_key) else return Notebook()
+  json.try_decode<Notebook>(text) else Notebook()
+}

@@ -93,3 +93,20 @@ test "whichever tab sweeps or clears, and whenever the storage is full, just the
   viewers[0].tab.reload()
   expect viewers[0].readings().map(cells => cells[4]).sorted() == kept.sorted()
 }
+
+test "an unsaved reading stays picked when another tab saves one, and Clear is saved with both gone" {
+  set_time_limit(10m)
+  (first, second) = (open_bench(), open_bench())
+  first.tab.set_storage_full(true)
+  first.sweep(28)
+  for label in ["Notebook", "Plot Slab 1 at 9.4 s"] { first.tab.click(label) }
+  first.tab.set_storage_full(false)
+  second.sweep(30)
+  expect first.text(".key b") == "Slab 1, 1.0 passes, Motor 28 mm/s, Band 24 mm"
+
+  first.tab.click("Close")
+  first.clear()
+  expect not first.is_warning()
+  first.tab.reload()
+  expect first.readings() == [] and second.readings() == []
+}

@@ -11,7 +11,7 @@ pub data Entry { key id: Int, slab: Int, is_automatic: Bool, reading: Reading }
 pub type Notebook {
   pub readonly entries: List<Entry> = [],
   pub readonly last_slab: Int = 0,
-  last_id: Int = 0,
+  pub readonly last_id: Int = 0,
 }
   claim @entries.size <= 100
   // So a new slab or a new entry is never mistaken for one that's here.
@@ -45,11 +45,12 @@ pub fn Notebook.write(edit self, reading: Reading, slab: Int?, is_automatic: Boo
   @last_slab = max(@last_slab, number)
   @last_id += 1
   @entries.push(Entry { id: @last_id, slab: number, is_automatic, reading })
-  if @entries.size > capacity {
-    @entries.remove(@entries.find_where(entry => entry.is_automatic) else 0)
-  }
-
+  if @entries.size > capacity { drop_one(edit @entries) }
   number
+}
+
+fn drop_one(edit entries: List<Entry>) {
+  entries.remove(entries.find_where(entry => entry.is_automatic) else 0)
 }
 
 // Beyond 100, the oldest of the autopilot's goes, or else the oldest of all.
@@ -67,4 +68,83 @@ pub fn Notebook.clear(edit self) {
   claim @entries.is_empty() and @last_slab == old @last_slab
 
   @entries.clear()
+}
+
+// A tab changed `base` into `draft` and couldn't save that, and other tabs have changed `base` into
+// this notebook. This makes the draft's changes here too. The other tabs may have used its new
+// entries' ids, so those all rise by the amount that's returned.
+pub fn Notebook.merge(edit self, base: Notebook, draft: Notebook) -> Int {
+  claim @last_slab == max(old @last_slab, draft.last_slab)
+
+  // Every entry that neither side dropped is kept, as far as the limit allows.
+  claim every entry in old @entries {
+    is_kept_if_it_fits(entry, @entries)
+      or (base.entries.has(entry) and not draft.entries.has(entry))
+  }
+
+  claim every entry in draft.entries {
+    entry.id <= base.last_id
+      or is_kept_if_it_fits(Entry { ..entry, id: entry.id + result }, @entries)
+  }
+
+  // What the draft dropped or cleared doesn't come back.
+  claim every entry in @entries {
+    entry.id > old @last_id or draft.entries.has(entry) or not base.entries.has(entry)
+  }
+
+  rise = max(@last_id - base.last_id, 0)
+  var entries = @entries.filter(entry => draft.entries.has(entry) or not base.entries.has(entry))
+
+  // An unsaved entry goes just after the one that it followed, since any that the draft hasn't
+  // heard of are newer.
+  var place = 0
+  for done, entry in draft.entries {
+    invariant every other in @entries {
+      entries.has(other) or (base.entries.has(other) and not draft.entries.has(other))
+    }
+
+    invariant every other in draft.entries[..done] {
+      other.id <= base.last_id or entries.has(Entry { ..other, id: other.id + rise })
+    }
+
+    if entry.id > base.last_id {
+      entries.insert(place, Entry { ..entry, id: entry.id + rise })
+      place += 1
+    } else if entries.find(entry) is some(index) {
+      place = index + 1
+    }
+  }
+
+  self = Notebook {
+    entries: within_capacity(entries),
+    last_slab: max(@last_slab, draft.last_slab),
+    last_id: max(@last_id, draft.last_id + rise),
+  }
+
+  rise
+}
+
+fn within_capacity(all: [Entry]) -> List<Entry> {
+  claim result.size <= 100 and every entry in result { all.has(entry) }
+  claim every entry in all { is_kept_if_it_fits(entry, result) }
+
+  var kept = all.list()
+  while kept.size > capacity {
+    invariant kept.size >= 100 or kept == all
+    invariant every entry in all {
+      kept.has(entry)
+        or (kept.size >= 100 and (entry.is_automatic or not kept.any(other => other.is_automatic)))
+    }
+
+    drop_one(edit kept)
+  }
+
+  kept
+}
+
+// Only a full notebook drops an entry, and it drops a person's only if it has none of the
+// autopilot's.
+spec fn is_kept_if_it_fits(entry: Entry, kept: [Entry]) -> Bool {
+  kept.has(entry)
+    or (kept.size == 100 and (entry.is_automatic or not kept.any(other => other.is_automatic)))
 }

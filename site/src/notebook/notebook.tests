@@ -41,3 +41,82 @@ test "of several of the autopilot's readings, the oldest goes first" {
   expect book.entries.filter(entry => entry.is_automatic).map(entry => entry.slab) == [80, 100]
   expect book.slabs()[0] == 1
 }
+
+// The first two are in a tab that can't save, and the others in one that can. `true` is the
+// autopilot.
+type Turn = write_here(Bool) | clear_here | write_there(Bool) | clear_there
+
+// A slab's number, and whether the autopilot was on.
+type Line = (Int, Bool)
+
+fn Notebook.lines(self) -> List<Line> { @entries.map(entry => (entry.slab, entry.is_automatic)) }
+
+// The hundred to keep are a person's before the autopilot's, and newer before older.
+fn best_hundred(lines: [Line]) -> List<Line> {
+  best = lines.sorted_by(((slab, is_automatic)) => (is_automatic, -slab))
+  best[..min(100, best.size)].sorted()
+}
+
+test "a draft that's merged after each turn has both tabs' readings, oldest first, to the limit" (
+  turns: List<Turn>,
+  is_nearly_full: Bool,
+) {
+  set_time_limit(2m)
+  reading = first_pass()
+  var stored = Notebook()
+  for slab in 1..=(if is_nearly_full { 98 } else { 2 }) {
+    _ = stored.write(reading, none, is_automatic: slab == 2)
+  }
+
+  var draft = copy stored, expected = stored.lines()
+  for index, turn in turns {
+    base = copy stored
+    slab = 100 + index
+    match turn {
+      :write_here(is_automatic) => {
+        _ = draft.write(reading, slab, is_automatic)
+        expected.push((slab, is_automatic))
+      }
+      :write_there(is_automatic) => {
+        _ = stored.write(reading, slab, is_automatic)
+        if stored.slabs().has(slab) { expected.push((slab, is_automatic)) }
+      }
+      :clear_here => {
+        draft.clear()
+        expected.clear()
+      }
+      :clear_there => stored.clear()
+    }
+
+    gone = base.lines().filter(line => not stored.lines().has(line))
+    expected = best_hundred(expected.filter(line => not gone.has(line)))
+
+    var merged = copy stored
+    _ = merged.merge(base, draft)
+    draft = merged
+    expect draft.lines() == expected
+    expect Set.of(draft.entries.map(entry => entry.id)).size == expected.size
+  }
+}
+
+test "the autopilot's unsaved readings push out none of mine that another tab saved, nor they mine" {
+  is_mine_saved = each(true, false)
+  var stored = Notebook(), draft = Notebook()
+  for _ in 0..100 {
+    _ = stored.write(first_pass(), none, is_automatic: not is_mine_saved)
+    _ = draft.write(by_hand(), none, is_automatic: is_mine_saved)
+  }
+
+  _ = stored.merge(Notebook(), draft)
+  expect stored.lines() == List.filled_by(100, k => (k + 1, false))
+}
+
+test "an unsaved reading, and another tab's, both outlast a storage that was wiped" {
+  var base = Notebook(), stored = Notebook()
+  for _ in 0..3 { _ = base.write(first_pass(), none, false) }
+  var draft = copy base
+  _ = draft.write(first_pass(), none, false)
+  _ = stored.write(by_hand(), none, false)
+  _ = stored.merge(base, draft)
+  expect stored.slabs() == [4, 1] and stored.write(first_pass(), none, false) == 5
+}

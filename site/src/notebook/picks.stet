@@ -22,6 +22,11 @@ pub fn Picks.toggle(edit self, id: Int, entries: [Entry]) {
   }
 }
 
+// The entries with ids above `last_saved` have had them raised by `rise`.
+pub fn Picks.follow(edit self, last_saved: Int, rise: Int) {
+  @ids = @ids.map(id => if id > last_saved { id + rise } else { id })
+}
+
 // With nothing picked, that's the newest.
 pub fn Picks.plotted(self, entries: [Entry]) -> List<Entry> {
   picked = @ids.filter_map(id => entries.first_where(entry => entry.id == id))

@@ -21,3 +21,16 @@ test "setting the Motor to 18 gives 18 mm/s" {
   tab.type("Motor", "18")
   expect tab.texts(css(".control b")) == ["18 mm/s", "24 mm"]
 }
+
+test "at every step of every slider, its number and its spoken value are the ones on view" {
+  tab = open_tab("/")
+  expect tab.count(css("input[type=range]")) == 2
+  (index, slider, least, unit) = each((0, "Motor", 4, "mm/s"), (1, "Band", 16, "mm"))
+  tab.press_in(slider, "home")
+  for number in least..=40 by 2 {
+    shown = tab.texts(css(".control b"))[index]
+    expect shown == "{number} {unit}"
+    expect tab.value(slider) == "{number}" and tab.attribute(slider, "aria-valuetext") == shown
+    tab.press("right")
+  }
+}

@@ -132,7 +132,7 @@ What the proofs leave out:
 - The page's figures. On one slab, the mark's length and place and the legend's three counts are exactly those of a second world that's given the same moves, both under the saw and in the middle of a pass at each purity.
 - One impurity's bracket on the page: its color, its place and its label, and that the saw and the shelf go by the mark. In mid-pass, each name and purity gives exactly the piece and the counts of a second world whose names nobody pressed. At 320 px its label and the counts are whole, and the legend's dots touch no words.
 - That a touch scrolls the page or works the bench, and never both, on each side of every edge of the area near the slab, and on each kind of control. A pen, and a finger on a gliding page, have no test in the gate.
-- The controls: two pointers at once, guiding a ring by the keyboard, keys that are held down, that Send a ring, Saw it off and New slab keep the focus, and that Tab reaches every tip.
+- The controls: that a screen reader is given each slider's value as the page shows it, with the unit, at every step; two pointers at once, guiding a ring by the keyboard, keys that are held down, that Send a ring, Saw it off and New slab keep the focus, and that Tab reaches every tip.
 - What's shown. site/src/app.tests opens the page with a GPU, looks for the slab, the melt, the specks, the rings, the mark, the chart, the saw and the shelf, and reads the labels. That GPU is in software, so the frame rate on a real one hasn't been measured.
 
 ## The code

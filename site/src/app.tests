@@ -187,8 +187,8 @@ test "the shelf lists the newest piece first, and calls only each purity's longe
 test "the sliders set a band's speed and width, and time can be stopped or hurried" {
   set_time_limit(5m)
   viewer = Viewer()
-  viewer.tab.type("Motor", "3")
-  viewer.tab.type("Band", "20")
+  viewer.tab.type("Motor", "6")
+  viewer.tab.type("Band", "40")
   expect viewer.text(".control b") == "6 mm/s | 40 mm"
 
   // The first ring starts at 2, and should cover 36 cells. The autopilot's next is 36 behind it.
@@ -443,7 +443,7 @@ test "at 320 px, the labels are clear of the window's edges, the footer and each
   set_time_limit(10m)
   viewer = Viewer(width: 320, height: 568)
   for label in ["Autopilot", "99.9%", "4×"] { viewer.tab.click(label) }
-  viewer.tab.type("Motor", "9")
+  viewer.tab.type("Motor", "18")
   for _ in 0..2 { _ = sweep_and_saw(viewer, rings: 2) }
   wait(2s)
   viewer.tab.click("99.97%")

@@ -18,34 +18,40 @@ pub view Controls() {
   </div>
 }
 
+// The bench counts in cells, but a slider is in millimeters, since a screen reader is given its
+// value.
 view Sliders() {
+  live speed = lab.motor_speed * millimeters_per_column
+  live width = lab.band_width * millimeters_per_column
+  live speed_text = "{@speed} mm/s"
+  live width_text = "{@width} mm"
+
   <label class="control" data-tip={motor_tip}>
-    <span>
-      "Motor "
-      <b class.danger={F32(lab.motor_speed) > safe_speed}>
-        "{lab.motor_speed * millimeters_per_column} mm/s"
-      </b>
-    </span>
+    <span>"Motor " <b class.danger={F32(lab.motor_speed) > safe_speed}>{@speed_text}</b></span>
     <input
       type="range"
       aria-label="Motor"
+      aria-valuetext={@speed_text}
       data-tip={motor_tip}
-      min="2"
-      max="20"
-      value={lab.motor_speed}
-      on.input={lab.set_motor_speed(value)}
+      min="4"
+      max="40"
+      step={millimeters_per_column}
+      value={@speed}
+      on.input={lab.set_motor_speed(value / millimeters_per_column)}
     />
   </label>
   <label class="control" data-tip={band_tip}>
-    <span>"Band " <b>"{lab.band_width * millimeters_per_column} mm"</b></span>
+    <span>"Band " <b>{@width_text}</b></span>
     <input
       type="range"
       aria-label="Band"
+      aria-valuetext={@width_text}
       data-tip={band_tip}
-      min="8"
-      max="20"
-      value={lab.band_width}
-      on.input={lab.set_band_width(value)}
+      min="16"
+      max="40"
+      step={millimeters_per_column}
+      value={@width}
+      on.input={lab.set_band_width(value / millimeters_per_column)}
     />
   </label>
 }

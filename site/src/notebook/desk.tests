@@ -15,8 +15,8 @@ fn open_bench() -> Viewer {
 
 // Makes a reading at this many millimeters a second, which is at least 28, and takes a new slab.
 fn Viewer.sweep(self, motor: Int, band: Int = 24) {
-  @tab.type("Motor", "{motor / 2}")
-  @tab.type("Band", "{band / 2}")
+  @tab.type("Motor", "{motor}")
+  @tab.type("Band", "{band}")
   @tab.press("r")
   wait(3s)
   @tab.press("n")

@@ -117,8 +117,8 @@ test "a Band that's moved and put back reads mixed, and a discarded melt writes 
   tab = viewer.tab
   tab.click("Send a ring")
   wait(3s)
-  tab.type("Band", "16")
-  tab.type("Band", "12")
+  tab.type("Band", "32")
+  tab.type("Band", "24")
   wait(3500ms)
   [mixed] = read_notebook(tab) else panic("there should be one reading")
   expect mixed[3..5] == ["12 mm/s", "mixed"] and mixed[9] == "No k: the Band changed"
@@ -129,7 +129,7 @@ test "a Band that's moved and put back reads mixed, and a discarded melt writes 
   wait(500ms)
   expect read_notebook(tab) == [mixed] and viewer.text(".bench-time") == "0.0 s bench time"
 
-  tab.type("Motor", "9")
+  tab.type("Motor", "18")
   tab.click("Send a ring")
   wait(4500ms)
   [newest, _] = read_notebook(tab) else panic("there should be two readings")
@@ -269,7 +269,7 @@ test "three slabs swept at three speeds plot as three profiles, whose curves end
   set_time_limit(10m)
   viewer = at_a_new_slab()
   tab = viewer.tab
-  for (motor, time) in [("2", 19s), ("9", 5s), ("14", 3s)] {
+  for (motor, time) in [("4", 19s), ("18", 5s), ("28", 3s)] {
     tab.type("Motor", motor)
     tab.click("Send a ring")
     wait(time)
@@ -348,7 +348,7 @@ test "a full notebook fits a phone, and the keyboard reaches its oldest reading"
 // Sends a ring along each of these benches at the same moment, and lets them finish.
 fn sweep_fast(viewers: [Viewer]) {
   for viewer in viewers {
-    viewer.tab.type("Motor", "14")
+    viewer.tab.type("Motor", "28")
     viewer.tab.press("r")
   }
 

@@ -533,3 +533,22 @@ test "the help says what the legend counts, and that Saw it off shows the mark f
   expect tab.has_text(css("dialog"), "The counts in the piece are those of whatever is bracketed.")
   expect tab.has_text(css("dialog"), "Saw it off first puts them back on view")
 }
+
+test "the autopilot makes up the rest of the ten passes after five with one ring" {
+  set_time_limit(10m)
+  viewer = Viewer()
+  for label in ["Autopilot", "4×", "New slab"] { viewer.tab.click(label) }
+  wait(500ms)
+  viewer.press_at(-10.0)
+  for x in [130.0, -10.0, 130.0, -10.0, 130.0] {
+    viewer.point_at(x)
+    wait(2s)
+  }
+
+  expect viewer.text(".passes") == "5.0 passes"
+  viewer.tab.pointer_up()
+  viewer.tab.click("Autopilot")
+  wait(12s)
+  expect becomes_true(5s, () => viewer.text(".kept div") == "99.97% in 10 passes")
+  expect viewer.readings()[0][1] == "10.0"
+}

@@ -53,3 +53,52 @@ test "it sends just ten rings along a new slab, however fast or wide they are" {
 
   expect world.furnace.passes() == 10
 }
+
+test "it counts the passes that were made with one ring, which was never let go" {
+  set_time_limit(3m)
+  (mine, rings, total) = each((5, 5, 10), (11, 0, 11))
+  var world = at_a_new_slab()
+  world.grab(-10)
+  for pass in 0..mine {
+    world.pull(if pass % 2 == 0 { 130 } else { -10 })
+    for _ in 0..8 * 60 { world.step(Settings { speed: 6, band: 12 }) }
+  }
+
+  expect world.furnace.passes_in_tenths().units == 10 * mine
+  world.let_go()
+  expect rings_sent(edit world, Settings { speed: 6, band: 12 }) == rings
+  expect world.furnace.passes_in_tenths().units == 10 * total
+}
+
+test "after half a pass of mine, it ends at ten and a half" {
+  set_time_limit(2m)
+  var world = at_a_new_slab()
+  world.grab(60)
+  for _ in 0..60 { world.step(Settings { speed: 6, band: 12 }) }
+  world.let_go()
+  while not world.is_still() { world.step(Settings { speed: 6, band: 12 }) }
+  expect world.furnace.passes_in_tenths() == 0.5
+  expect rings_sent(edit world, Settings { speed: 6, band: 12 }) == 10
+  expect world.furnace.passes_in_tenths() == 10.5
+}
+
+fn at_a_new_slab() -> World {
+  var world = World(1)
+  world.discard_slab()
+  while world.phase == :loading { world.step(Settings { speed: 6, band: 12 }) }
+  world
+}
+
+// Lets the autopilot work until it's ready to saw the slab or throw it away.
+fn rings_sent(edit world: World, settings: Settings) -> Int {
+  before = world.rail.started
+  while not (world.is_still() and world.furnace.passes() >= 10) {
+    act(edit world)
+    world.step(settings)
+  }
+
+  var next = copy world
+  act(edit next)
+  expect next.phase != :refining
+  world.rail.started - before
+}

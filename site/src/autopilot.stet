@@ -14,6 +14,14 @@ pub fn act(edit world: World) {
   // Whoever worked on a slab before, it's neither sawn nor thrown away short of ten passes.
   claim old world.furnace.passes() >= 10 or world.phase == old world.phase
 
+  // It sends no ring once there are ten passes, and never leaves a slab idle short of that.
+  claim old world.furnace.passes() < 10 or world.rail.started == old world.rail.started
+  claim if old world.phase == :refining
+      and old world.is_still()
+      and old world.furnace.passes() < 10 {
+    world.rail.rings.size == 1
+  }
+
   if world.phase != :refining { return }
   if needs_a_ring(world) {
     if world.rail.head_start() >= ring_gap { world.send_ring() }

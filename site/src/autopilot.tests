@@ -1,3 +1,4 @@
+import random
 import ./rail { Settings }
 
 // Lets the autopilot work until it starts on its second slab.
@@ -80,6 +81,38 @@ test "after half a pass of mine, it ends at ten and a half" {
   expect world.furnace.passes_in_tenths() == 0.5
   expect rings_sent(edit world, Settings { speed: 6, band: 12 }) == 10
   expect world.furnace.passes_in_tenths() == 10.5
+}
+
+// The autopilot may be turned on while rings are anywhere on the slab. A second world, in which
+// they're left to finish, says how many passes were the person's.
+test "however a person's passes were made, it sends just the rings needed to reach ten" {
+  set_time_limit(10m)
+  var rng = random.new(each(0..24))
+  settings = Settings { speed: F32(5 + rng.below(16)), band: F32(8 + rng.below(13)) }
+  var world = if rng.below(2) == 0 { World(1) } else { at_a_new_slab() }
+  for _ in 0..rng.below(12) {
+    match rng.below(4) {
+      0 => world.send_ring()
+      1 => world.let_go()
+      2 => world.grab(F32(rng.below(145) - 12))
+      else => {
+        world.grab(-12)
+        for pass in 0..rng.below(6) {
+          world.pull(if pass % 2 == 0 { 132 } else { -12 })
+          for _ in 0..6 * 60 { world.step(settings) }
+        }
+      }
+    }
+
+    for _ in 0..rng.below(4) * rng.below(60) { world.step(settings) }
+  }
+
+  world.let_go()
+  var left_alone = copy world
+  while not left_alone.is_still() { left_alone.step(settings) }
+  mine = left_alone.furnace.passes()
+  expect rings_sent(edit world, settings) == max(10 - mine, 0)
+  expect world.furnace.passes() == max(mine, 10)
 }
 
 fn at_a_new_slab() -> World {

@@ -58,7 +58,7 @@ These must always hold:
 - A pass is one slab's worth of refreezing, however the rings shared it.
 - A speck that the crystal turns away is stirred in anywhere across its pool, unless the ring is hurried. A pool starts to fill up once an impurity is six times as thick there as in a raw slab, and takes no more at nine. So a 16 mm band fills up during its first pass, and going slower than 12 mm/s then helps little with the copper.
 - The impurities take the sides that they do in germanium, but the amounts and speeds are chosen to be seen. Don't take figures from it.
-- The autopilot counts the passes that a person has already made, and makes up the rest of the ten.
+- The autopilot counts the passes that a person has already made, however they were made, and sends just the rings needed to reach ten. Each ring is a whole pass, so after 0.5 of yours it ends at 10.5.
 - A ring belongs to the finger, mouse or keyboard that last took hold of one. The others don't move it or drop it.
 - A ring's lamp shows how fast it really goes, even while another ring shoves it or holds it up.
 - While the saw waits for the rings, 1× runs at 4×. The coach speaks of waiting for a band only while there's a ring or a melt.
@@ -83,7 +83,7 @@ The slab:
 - **It always holds the same count of each impurity.** (slab.stet)
 - **Impurities move only through molten cells.** In each step of time, a speck in a solid cell stays put, and one in the melt stays in its own pool. So none enters the crystal, or passes a column that's all solid. A cell is molten just if it's at the melting point or above. Working the rings, choosing a purity and asking for the saw move no speck. (world.stet, furnace.stet, pools.stet)
 - **It's changed for another only by New slab, or when its piece reaches the shelf.** The saw comes only if it's asked for. (world.stet)
-- The autopilot can press New slab and Saw it off too, but never before ten passes. It throws away only a slab that has no mark, even if one impurity alone has a piece. That it stops at ten isn't proved. (autopilot.stet)
+- The autopilot can press New slab and Saw it off too, but never before ten passes. It throws away only a slab that has no mark, even if one impurity alone has a piece. It sends no ring once there are ten passes, and always sends one to an idle slab that has fewer. That it allows for the rings still under way, and so sends none too many, is only tested. (autopilot.stet)
 
 The pieces:
 
@@ -126,6 +126,7 @@ What the proofs leave out:
 - What the sliders teach. From 4 to 18 mm/s, a slower or wider first pass leaves no more copper or gallium in the left half, give or take 40 specks in an average of five slabs. The gate compares 16 settings, and slow/every_setting.sh all of them. On drawn slabs and green settings, a pass removes over half of that copper, and leaves no stripes and no streak. At the four corners of those settings, three passes mark 150 mm at 99.9%.
 - The figures that the proofs are given: that the counts are 2,000 of copper, 1,600 of gallium and 300 of boron, that each purity's percentage matches its limit, that a piece's length is 2 mm for each column, and that the limits on the rings and the shelf are five.
 - How the rings move and melt the slab. On drawn lists of moves, with any number of them in one step, the rings stay in order, are apart after each step, never leap, give their true speeds, and all leave once they're let go.
+- That the autopilot sends just the rings needed, on drawn settings and after drawn moves of a person's.
 - How passes are counted, when a pool fills up, the rest of the autopilot, and that the saw finishes or is called off when it should.
 - What a melt's record says: "mixed", "by hand", how many rings there were, and whether it was the slab's first. k's value, on the ticket's counts and on counts that lie on a curve. That the help's challenge can be met, by fifteen rings at 18 mm/s with a 20 mm band.
 - The notebook on the page: which slab a reading is filed under, whether it's the autopilot's, the list, the CSV, a reload, two tabs and a browser that won't save. In drawn sessions, two tabs sweep and clear while the storage fills and empties, and each lists just the readings that it should. The plot's points and curves are read back against its own axes. A notebook of 100 readings is worked by keyboard at 320 px. Two tabs that save within a few milliseconds of each other could lose one's reading, since a browser has no lock on this storage.

@@ -1,4 +1,6 @@
 // Works the bench for someone who'd rather watch. It can do only what a person can.
+import ./cells { cell_count, columns, rows }
+import ./rail { overrun }
 import ./world { World }
 
 const passes_per_slab = 10
@@ -15,25 +17,27 @@ pub fn act(edit world: World) {
   claim old world.furnace.passes() >= 10 or world.phase == old world.phase
 
   // It sends no ring once there are ten passes, and never leaves a slab idle short of that.
-  claim old world.furnace.passes() < 10 or world.rail.started == old world.rail.started
+  claim old world.furnace.passes() < 10 or world.rail.rings.size <= old world.rail.rings.size
   claim if old world.phase == :refining
       and old world.is_still()
       and old world.furnace.passes() < 10 {
     world.rail.rings.size == 1
   }
 
-  if world.phase != :refining { return }
+  if world.phase != :refining or world.rail.head_start() < ring_gap { return }
   if needs_a_ring(world) {
-    if world.rail.head_start() >= ring_gap { world.send_ring() }
+    world.send_ring()
   } else if world.is_still() {
     if world.can_saw() { world.saw() } else { world.discard_slab() }
   }
 }
 
-// A person's rings may have swept only part of the slab, so the passes that they left undone are
-// made up at the end. Each ring may yet finish one, and so may the band of a ring that has just
-// left.
+// This goes by cells, since a person's ring may have made part of a pass, or many. It takes the
+// most that can yet freeze, so a doubt can delay a ring, but can't add one. That's every molten
+// cell, and for each ring, all that it hasn't left too far behind to melt.
 fn needs_a_ring(world: World) -> Bool {
-  under_way = if world.is_still() { 0 } else { world.rail.rings.size + 1 }
-  world.rail.started < passes_per_slab or world.furnace.passes() + under_way < passes_per_slab
+  frozen = world.furnace.freezes.sum(count => Int(count))
+  molten = world.furnace.slab.molten.count(is_molten => is_molten)
+  ahead = world.rail.rings.sum(ring => columns - (ring.x - overrun).to_int_clamped(0, columns))
+  frozen + molten + ahead * rows < passes_per_slab * cell_count
 }

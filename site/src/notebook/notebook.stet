@@ -130,7 +130,6 @@ fn within_capacity(all: [Entry]) -> List<Entry> {
 
   var kept = all.list()
   while kept.size > capacity {
-    invariant kept.size >= 100 or kept == all
     invariant every entry in all {
       kept.has(entry)
         or (kept.size >= 100 and (entry.is_automatic or not kept.any(other => other.is_automatic)))

@@ -122,8 +122,8 @@ dialog.notebook { width: min(66rem, 100vw - 1rem); max-width: none; font-variant
 }
 
 /* Here a count needs the whole width of its entry, so it runs under the dot. */
-@media (max-width: 25rem) {
+@media (max-width: 30rem) {
   .entry { column-gap: 0.25rem; padding-inline: 0.25rem; font-size: min(0.75rem, 3.5vw); }
   .entry .dot { grid-row: auto; }
-  .entry small { grid-column: span 2; font-size: 0.7rem; }
+  .entry small { grid-column: span 2; font-size: min(0.7rem, 3.25vw); }
 }

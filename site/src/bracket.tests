@@ -10,8 +10,8 @@ import ./viewer { Viewer, is_green, is_pink, is_white, is_yellow }
 with test_tabs
 
 // The autopilot is off, and a new slab is in the chucks.
-fn at_a_new_slab(width: Int = 900) -> Viewer {
-  viewer = Viewer(width: width)
+fn at_a_new_slab(width: Int = 900, is_phone: Bool = false) -> Viewer {
+  viewer = Viewer(width: width, is_phone: is_phone)
   for label in ["Autopilot", "New slab"] { viewer.tab.click(label) }
   wait(1s)
   viewer
@@ -234,14 +234,19 @@ test "holding down S, or a key on Saw it off, is just one press" {
 test "under boron's bracket the legend counts the whole raw slab, and can be read on a phone"
     with Seeds = TwinSeeds {} {
   set_time_limit(5m)
-  viewer = at_a_new_slab(width: 320)
+  viewer = at_a_new_slab(width: 320, is_phone: each(false, true))
   viewer.tab.click(css(".boron"))
   expect viewer.text(".mark") == "Boron alone: 240 mm"
   expect viewer.text(".entry small") == "2,000 in the piece | 1,600 in the piece | 300 in the piece"
 
-  for width in [320, 360, 401, 801] {
+  for width in [320, 360, 401, 412, 481, 801] {
     viewer.tab.resize(width, 640)
-    expect not viewer.tab.overflows_horizontally(css("html, .entry, .entry small"))
+    expect not viewer.tab.overflows_horizontally(css("html, .entry small"))
+    for name in [".copper", ".gallium", ".boron"] {
+      entry = viewer.tab.bounding_box(css(name))
+      count = viewer.tab.bounding_box(css("{name} small"))
+      expect count.x + count.width <= entry.x + entry.width
+    }
   }
 
   viewer.tab.click(css(".boron"))

@@ -62,13 +62,13 @@ These must always hold:
 - A ring belongs to the finger, mouse or keyboard that last took hold of one. The others don't move it or drop it.
 - A ring's lamp shows how fast it really goes, even while another ring shoves it or holds it up.
 - While the saw waits for the rings, 1× runs at 4×. The coach speaks of waiting for a band only while there's a ring or a melt.
-- Taking a ring or sending one calls off a saw that's waiting. If there's no room to send one, nothing happens. If nothing is marked once the rings have finished, the saw gives up.
-- The shelf holds the last five pieces, and is emptied by a reload. It gives whole passes.
+- Taking a ring or sending one calls off a saw that's waiting. If there's no room to send one, nothing happens. Pressing a name doesn't call it off. If nothing is marked once the rings have finished, the saw gives up.
+- The shelf holds the last five pieces, and is emptied by a reload. It gives whole passes. A piece says "best" if no longer one has been shelved at its purity since the page was opened, counting those that have left the shelf.
 - New slab doesn't ask first.
 - No bracket shows while a slab is on its way in or out, though the legend counts its piece. Near an end of the slab, a label that would be cut off moves inward.
 - Only what happens while some of the slab is molten counts toward "mixed" and "by hand", and it counts even while time is stopped. So a ring that's placed and let go before it melts anything is the motor's.
-- A ring that hasn't reached the slab when the melt ends doesn't cost that reading its k.
-- While saving works, a slab's number is never given out again, even after Clear, or when its only reading was the autopilot's and found no room.
+- A ring that hasn't reached the slab when the melt ends doesn't cost that reading its k, unless it was held.
+- While saving works, a slab's number is never given out again, even after Clear, or when its only reading was the autopilot's and found no room. The numbers do start again after a notebook that can't be read.
 - The tabs of one browser share a notebook. If the browser won't save it, or can't read what it saved, the notebook says so, and the bench carries on.
 - A tab that can't save still lists what the others do, and its own readings keep their places among those by age. If two tabs both had unsaved readings, theirs may be out of order.
 - Clear drops this tab's unsaved readings too, but not another's. A Clear that couldn't be saved is saved with the next reading, and spares what other tabs wrote after it.

@@ -1,7 +1,8 @@
 import test_tabs { BoundingBox, becomes_true, css, open_tab, role, wait }
 import ./assay { Purity }
-import ./twin { TwinSeeds, expect_same_piece, starting_settings, twin_seed }
-import ./viewer {
+import ./testing/fixed_seeds { FixedSeeds, usual_seed }
+import ./testing/twin { expect_same_piece, starting_settings }
+import ./testing/viewer {
   Viewer, is_clear, is_dark, is_green, is_orange, is_pink, is_red, is_white, is_yellow,
 }
 
@@ -67,7 +68,7 @@ test "the mark's lines are as far apart as its label says, and the chart is low 
   viewer.look_after(10s)
   expect viewer.text(".limit") == "99.9%"
 
-  half = F64(viewer.marked_millimeters()) / 4.0
+  half = F64(viewer.bracketed_length()) / 4.0
   middle = viewer.place_of(".mark")
   expect half > 8.0
   for cut in [middle - half, middle + half] { expect is_white(viewer.color(cut, -2.8)) }
@@ -80,7 +81,7 @@ test "the mark's lines are as far apart as its label says, and the chart is low 
 }
 
 test "the saw cuts at the mark, the piece lands on the shelf, and a raw slab follows"
-    with Seeds = TwinSeeds {} {
+    with Seeds = FixedSeeds {} {
   set_time_limit(5m)
   viewer = Viewer()
   viewer.tab.click("Autopilot")
@@ -94,7 +95,7 @@ test "the saw cuts at the mark, the piece lands on the shelf, and a raw slab fol
   expect viewer.text(".passes") == "2.0 passes"
   expect viewer.text(".entry b") == "Copper 2,000 | Gallium 1,600 | Boron 300"
 
-  var twin = World(twin_seed)
+  var twin = World(usual_seed)
   twin.choose(:fair)
   for _ in 0..4 * 60 { twin.step(starting_settings) }
   twin.send_ring()
@@ -105,10 +106,10 @@ test "the saw cuts at the mark, the piece lands on the shelf, and a raw slab fol
 
   // This purity allows five specks to a millimeter.
   marked = viewer.tab.texts(css(".entry small")).sum(text => text.cut(' ').0.to_int() else 0)
-  expect marked <= 5 * viewer.marked_millimeters()
+  expect marked <= 5 * viewer.bracketed_length()
 
   // The blade is halfway down, and sparks are white hot at its tip.
-  length = viewer.marked_millimeters()
+  length = viewer.bracketed_length()
   cut = viewer.place_of(".mark") + F64(length) / 4.0
   viewer.look_after(1500ms)
   expect not is_dark(viewer.color(cut - 1.5, -7.0)) and not is_dark(viewer.color(cut + 1.5, -7.0))
@@ -130,7 +131,7 @@ test "the saw cuts at the mark, the piece lands on the shelf, and a raw slab fol
 }
 
 test "in the middle of a pass, the mark and the legend give just the piece for each purity"
-    with Seeds = TwinSeeds {} {
+    with Seeds = FixedSeeds {} {
   set_time_limit(5m)
   viewer = Viewer()
   expect viewer.text(".entry small") == "no piece yet | no piece yet | no piece yet"
@@ -138,7 +139,7 @@ test "in the middle of a pass, the mark and the legend give just the piece for e
   wait(8s)
   viewer.tab.click("Pause")
 
-  var twin = World(twin_seed)
+  var twin = World(usual_seed)
   for _ in 0..4 * 8 * 60 {
     autopilot.act(edit twin)
     twin.step(starting_settings)
@@ -155,7 +156,7 @@ test "in the middle of a pass, the mark and the legend give just the piece for e
 }
 
 // Lets a slab have this many rings, saws it by the key, and gives the length that was cut.
-fn sweep_and_saw(viewer: Viewer, rings: Int) -> Int {
+fn send_rings_and_saw(viewer: Viewer, rings: Int) -> Int {
   expect becomes_true(30s, () => viewer.tab.is_enabled("Send a ring"))
   for _ in 0..rings {
     viewer.tab.press("r")
@@ -164,14 +165,14 @@ fn sweep_and_saw(viewer: Viewer, rings: Int) -> Int {
 
   viewer.tab.press("s")
   expect becomes_true(30s, () => viewer.tab.is_disabled("New slab"))
-  viewer.marked_millimeters()
+  viewer.bracketed_length()
 }
 
 test "the shelf lists the newest piece first, and calls only each purity's longest the best" {
   set_time_limit(5m)
-  viewer = Viewer()
-  for label in ["Autopilot", "99.9%", "4×", "New slab"] { viewer.tab.click(label) }
-  (longer, shorter) = (sweep_and_saw(viewer, rings: 2), sweep_and_saw(viewer, rings: 1))
+  viewer = Viewer.at_a_new_slab()
+  viewer.tab.click("99.9%")
+  (longer, shorter) = (send_rings_and_saw(viewer, rings: 2), send_rings_and_saw(viewer, rings: 1))
   expect longer > shorter
   wait(2s)
   expect viewer.text(".kept b") == "{shorter} mm | {longer} mm"
@@ -444,7 +445,7 @@ test "at 320 px, the labels are clear of the window's edges, the footer and each
   viewer = Viewer(width: 320, height: 568)
   for label in ["Autopilot", "99.9%", "4×"] { viewer.tab.click(label) }
   viewer.tab.type("Motor", "18")
-  for _ in 0..2 { _ = sweep_and_saw(viewer, rings: 2) }
+  for _ in 0..2 { _ = send_rings_and_saw(viewer, rings: 2) }
   wait(2s)
   viewer.tab.click("99.97%")
   expect viewer.tab.count(css(".kept")) == 2 and not viewer.tab.overflows_horizontally(css("html"))
@@ -473,7 +474,7 @@ test "the tip on each name says that it also shows that impurity's longest piece
   expect tab.has_text(role(:tooltip), "Press to see it alone, with its longest piece.")
 }
 
-test "on a phone, no dot in the legend touches any words" with Seeds = TwinSeeds {} {
+test "on a phone, no dot in the legend touches any words" with Seeds = FixedSeeds {} {
   set_time_limit(5m)
   viewer = Viewer(width: 320, height: 568)
   for label in ["99.9%", "4×"] { viewer.tab.click(label) }
@@ -536,9 +537,7 @@ test "the help says what the legend counts, and that Saw it off shows the mark f
 
 test "the autopilot makes up the rest of the ten passes after five with one ring" {
   set_time_limit(10m)
-  viewer = Viewer()
-  for label in ["Autopilot", "4×", "New slab"] { viewer.tab.click(label) }
-  wait(500ms)
+  viewer = Viewer.at_a_new_slab()
   viewer.press_at(-10.0)
   for x in [130.0, -10.0, 130.0, -10.0, 130.0] {
     viewer.point_at(x)

@@ -2,37 +2,15 @@ import test_tabs { TestColor, becomes_true, css, wait }
 import ./assay { Purity }
 import ./autopilot
 import ./seeds { Seeds }
-import ./twin {
-  TwinSeeds, expect_same_piece, expect_same_piece_alone, starting_settings, twin_seed,
-}
-import ./viewer { Viewer, is_green, is_pink, is_white, is_yellow }
+import ./testing/fixed_seeds { FixedSeeds, usual_seed }
+import ./testing/twin { expect_same_piece, expect_same_piece_alone, starting_settings }
+import ./testing/viewer { Viewer, is_green, is_pink, is_white, is_yellow }
 
 with test_tabs
 
-// The autopilot is off, and a new slab is in the chucks.
-fn at_a_new_slab(width: Int = 900, is_phone: Bool = false) -> Viewer {
-  viewer = Viewer(width: width, is_phone: is_phone)
-  for label in ["Autopilot", "New slab"] { viewer.tab.click(label) }
-  wait(1s)
-  viewer
-}
-
-fn sweep(viewer: Viewer) {
-  viewer.tab.click("4×")
-  viewer.tab.click("Send a ring")
-  wait(8s)
-  viewer.tab.click("1×")
-}
-
-fn labelled_length(viewer: Viewer) -> Int {
-  label = viewer.text(".mark")
-  [.., length, "mm"] = label.words().list() else panic("nothing is bracketed")
-  length.to_int() else panic("the label has no length")
-}
-
 // The cuts that the label stands for. It has to be in the middle of its piece.
-fn labelled_cuts(viewer: Viewer) -> List<Int> {
-  (middle, half) = (viewer.place_of(".mark"), F64(labelled_length(viewer)) / 4.0)
+fn labelled_cuts(viewer: Viewer, alone: Kind? = none) -> List<Int> {
+  (middle, half) = (viewer.place_of(".mark"), F64(viewer.bracketed_length(alone)) / 4.0)
   [middle - half, middle + half].map(x => x.round().to_int() else panic("it's off the page"))
 }
 
@@ -50,9 +28,9 @@ fn drawn_cuts(viewer: Viewer, has_color: fn(TestColor) -> Bool) -> List<Int> {
 }
 
 test "a raw slab is all pure enough for boron alone, and none of it is for copper"
-    with Seeds = TwinSeeds {} {
+    with Seeds = FixedSeeds {} {
   set_time_limit(5m)
-  viewer = at_a_new_slab()
+  viewer = Viewer.at_a_new_slab()
   viewer.tab.click("99.97%")
   viewer.tab.click(css(".boron"))
   viewer.look_after(200ms)
@@ -74,50 +52,52 @@ test "a raw slab is all pure enough for boron alone, and none of it is for coppe
 }
 
 test "after three passes each impurity has its own bracket, and then the mark comes back"
-    with Seeds = TwinSeeds {} {
+    with Seeds = FixedSeeds {} {
   set_time_limit(10m)
-  viewer = at_a_new_slab()
-  for _ in 0..3 { sweep(viewer) }
+  viewer = Viewer.at_a_new_slab()
+  for _ in 0..3 { viewer.sweep() }
   viewer.tab.click("99.99%")
   viewer.look_after(200ms)
   (noted, noted_cuts) = (viewer.tab.screen(), drawn_cuts(viewer, is_white))
   expect viewer.text(".passes") == "3.0 passes"
-  expect labelled_length(viewer) < 20 and noted_cuts == labelled_cuts(viewer)
+  expect viewer.bracketed_length() < 20 and noted_cuts == labelled_cuts(viewer)
 
   viewer.tab.click(css(".copper"))
   viewer.look_after(200ms)
-  expect 200 <= labelled_length(viewer) <= 212
-  expect drawn_cuts(viewer, is_green) == [0, labelled_length(viewer) / 2]
+  expect 200 <= viewer.bracketed_length(alone: :copper) <= 212
+  expect drawn_cuts(viewer, is_green) == [0, viewer.bracketed_length(alone: :copper) / 2]
 
   viewer.tab.click(css(".gallium"))
   viewer.look_after(200ms)
-  expect 20 <= labelled_length(viewer) <= 160
-  expect drawn_cuts(viewer, is_pink) == labelled_cuts(viewer)
+  expect 20 <= viewer.bracketed_length(alone: :gallium) <= 160
+  expect drawn_cuts(viewer, is_pink) == labelled_cuts(viewer, alone: :gallium)
 
   viewer.tab.click(css(".boron"))
   viewer.look_after(200ms)
-  expect 50 <= labelled_length(viewer) <= 130
-  expect drawn_cuts(viewer, is_yellow) == labelled_cuts(viewer)
+  expect 50 <= viewer.bracketed_length(alone: :boron) <= 130
+  expect drawn_cuts(viewer, is_yellow) == labelled_cuts(viewer, alone: :boron)
 
   viewer.tab.click(css(".boron"))
   viewer.look_after(200ms)
   expect viewer.tab.screen() == noted and drawn_cuts(viewer, is_white) == noted_cuts
 }
 
-test "copper's bracket follows a pass, and carries over to a new slab" with Seeds = TwinSeeds {} {
+test "copper's bracket follows a pass, and carries over to a new slab" with Seeds = FixedSeeds {} {
   set_time_limit(5m)
-  viewer = at_a_new_slab()
-  for target in ["99.9%", css(".copper"), "Send a ring"] { viewer.tab.click(target) }
+  viewer = Viewer.at_a_new_slab()
+  for target in ["1×", "99.9%", css(".copper"), "Send a ring"] { viewer.tab.click(target) }
   expect becomes_true(20s, () => viewer.text(".passes") == "0.5 passes")
   viewer.tab.click("Pause")
   expect viewer.text(".mark").starts_with("Copper alone: ")
-  expect labelled_cuts(viewer)[0] == 0 and labelled_length(viewer) > 100
+  expect labelled_cuts(viewer, alone: :copper)[0] == 0
+  expect viewer.bracketed_length(alone: :copper) > 100
 
   for label in ["1×", "New slab"] { viewer.tab.click(label) }
   wait(1s)
   expect viewer.tab.attribute(css(".copper"), "aria-pressed") == "true"
   expect viewer.text(".mark").starts_with("Copper alone: ")
-  expect viewer.text(".mark").ends_with("nothing yet") or labelled_length(viewer) <= 20
+  expect viewer.text(".mark").ends_with("nothing yet")
+    or viewer.bracketed_length(alone: :copper) <= 20
 }
 
 test "no bracket hangs in the air while a slab is on its way" {
@@ -129,7 +109,7 @@ test "no bracket hangs in the air while a slab is on its way" {
 }
 
 test "with time stopped in mid-pass, each name and purity gives just its piece, and moves no speck"
-    with Seeds = TwinSeeds {} {
+    with Seeds = FixedSeeds {} {
   set_time_limit(5m)
   viewer = Viewer()
   viewer.tab.click("4×")
@@ -141,7 +121,7 @@ test "with time stopped in mid-pass, each name and purity gives just its piece, 
   viewer.tab.click("Pause")
 
   // Nobody presses the twin's names.
-  var twin = World(twin_seed)
+  var twin = World(usual_seed)
   for _ in 0..4 * 6 * 60 {
     autopilot.act(edit twin)
     twin.step(starting_settings)
@@ -163,20 +143,20 @@ test "with time stopped in mid-pass, each name and purity gives just its piece, 
 }
 
 test "with copper alone on view, the saw and the shelf still go by the mark"
-    with Seeds = TwinSeeds {} {
+    with Seeds = FixedSeeds {} {
   set_time_limit(5m)
-  viewer = at_a_new_slab()
+  viewer = Viewer.at_a_new_slab()
   viewer.tab.click("99.9%")
-  sweep(viewer)
-  (marked, cuts) = (labelled_length(viewer), labelled_cuts(viewer))
+  viewer.sweep()
+  (marked, cuts) = (viewer.bracketed_length(), labelled_cuts(viewer))
 
   viewer.tab.click(css(".copper"))
-  expect labelled_length(viewer) > marked
+  expect viewer.bracketed_length(alone: :copper) > marked
   expect viewer.text(".coach")
     == "With all three impurities, the piece is {marked} mm. That's what the saw would cut."
 
   // Copper is pressed again while the saw waits.
-  for target in ["Saw it off", "Saw it off", css(".copper")] { viewer.tab.click(target) }
+  for target in ["1×", "Saw it off", "Saw it off", css(".copper")] { viewer.tab.click(target) }
   expect becomes_true(10s, () => viewer.tab.is_disabled("New slab"))
   viewer.look_after(200ms)
   expect viewer.text(".mark") == "Keep {marked} mm" and drawn_cuts(viewer, is_white) == cuts
@@ -193,18 +173,18 @@ fn expect_nothing_sawn(viewer: Viewer) {
 }
 
 test "with copper alone on view, Saw it off shows the mark, and only a second press saws"
-    with Seeds = TwinSeeds {} {
+    with Seeds = FixedSeeds {} {
   set_time_limit(10m)
-  viewer = at_a_new_slab()
-  for _ in 0..3 { sweep(viewer) }
-  for target in ["99.99%", css(".copper")] { viewer.tab.click(target) }
-  expect 200 <= labelled_length(viewer) <= 212
+  viewer = Viewer.at_a_new_slab()
+  for _ in 0..3 { viewer.sweep() }
+  for target in ["1×", "99.99%", css(".copper")] { viewer.tab.click(target) }
+  expect 200 <= viewer.bracketed_length(alone: :copper) <= 212
   copper = viewer.text(".copper small").cut(' ').0.to_int() else panic("copper has no count")
-  expect 24 <= copper <= labelled_length(viewer) / 2
+  expect 24 <= copper <= viewer.bracketed_length(alone: :copper) / 2
 
   viewer.tab.click("Saw it off")
   expect_nothing_sawn(viewer)
-  marked = viewer.marked_millimeters()
+  marked = viewer.bracketed_length()
   expect marked < 20
 
   viewer.tab.click("Saw it off")
@@ -215,9 +195,10 @@ test "with copper alone on view, Saw it off shows the mark, and only a second pr
 
 test "holding down S, or a key on Saw it off, is just one press" {
   set_time_limit(10m)
-  viewer = at_a_new_slab()
+  viewer = Viewer.at_a_new_slab()
   viewer.tab.click("99.9%")
-  sweep(viewer)
+  viewer.sweep()
+  viewer.tab.click("1×")
   for key in ["s", "enter", "space"] {
     viewer.tab.click(css(".copper"))
     viewer.tab.focus("Saw it off")
@@ -232,9 +213,9 @@ test "holding down S, or a key on Saw it off, is just one press" {
 }
 
 test "under boron's bracket the legend counts the whole raw slab, and can be read on a phone"
-    with Seeds = TwinSeeds {} {
+    with Seeds = FixedSeeds {} {
   set_time_limit(5m)
-  viewer = at_a_new_slab(width: 320, is_phone: each(false, true))
+  viewer = Viewer.at_a_new_slab(width: 320, is_phone: each(false, true))
   viewer.tab.click(css(".boron"))
   expect viewer.text(".mark") == "Boron alone: 240 mm"
   expect viewer.text(".entry small") == "2,000 in the piece | 1,600 in the piece | 300 in the piece"
@@ -253,12 +234,6 @@ test "under boron's bracket the legend counts the whole raw slab, and can be rea
   expect viewer.text(".entry small") == "no piece yet | no piece yet | no piece yet"
 }
 
-data ChosenSeeds { seed: Int }
-
-ChosenSeeds is Seeds {
-  fn first(self) -> Int { @seed }
-}
-
 fn expect_whole_label(viewer: Viewer, label: Str, width: Int) {
   expect viewer.text(".mark") == label and not viewer.tab.overflows_horizontally(css("html"))
   box = viewer.tab.bounding_box(css(".mark"))
@@ -268,7 +243,7 @@ fn expect_whole_label(viewer: Viewer, label: Str, width: Int) {
 // The seed has to give a new slab on which just one column is low enough in gallium for 99.97%.
 fn expect_whole_labels(column: F64) {
   width = each(320, 500)
-  viewer = at_a_new_slab(width: width)
+  viewer = Viewer.at_a_new_slab(width: width)
   viewer.tab.click(css(".gallium"))
   expect_whole_label(viewer, "Gallium alone: 2 mm", width)
 
@@ -279,21 +254,21 @@ fn expect_whole_labels(column: F64) {
 }
 
 test "on a phone the label is whole, with 2 mm at the left end or with no piece"
-    with Seeds = ChosenSeeds { seed: 2991 } {
+    with Seeds = FixedSeeds { seed: 2991 } {
   set_time_limit(5m)
   expect_whole_labels(0.0)
 }
 
 test "on a phone the label is whole, with 2 mm at the right end or with no piece"
-    with Seeds = ChosenSeeds { seed: 636 } {
+    with Seeds = FixedSeeds { seed: 636 } {
   set_time_limit(5m)
   expect_whole_labels(119.0)
 }
 
 test "the autopilot saws the mark while copper is alone on view, and leaves it alone" {
   set_time_limit(10m)
-  viewer = at_a_new_slab()
-  for target in [css(".copper"), "4×", "Autopilot"] { viewer.tab.click(target) }
+  viewer = Viewer.at_a_new_slab()
+  for target in [css(".copper"), "Autopilot"] { viewer.tab.click(target) }
   wait(20s)
   expect becomes_true(5s, () => viewer.text(".kept b") != "")
   [reading] = viewer.readings() else panic("there should be one reading")

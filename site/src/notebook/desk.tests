@@ -1,26 +1,14 @@
 // Two tabs that share a browser whose storage fills up.
 import random
-import test_tabs { css, wait }
-import ../viewer { Viewer }
+import test_tabs { css }
+import ../testing/viewer { Viewer }
 
 with test_tabs
 
-// The autopilot is off, and time runs at 4×.
-fn open_bench() -> Viewer {
-  viewer = Viewer()
-  for label in ["Autopilot", "4×", "New slab"] { viewer.tab.click(label) }
-  wait(300ms)
-  viewer
-}
-
-// Makes a reading at this many millimeters a second, which is at least 28, and takes a new slab.
-fn Viewer.sweep(self, motor: Int, band: Int = 24) {
-  @tab.type("Motor", "{motor}")
-  @tab.type("Band", "{band}")
-  @tab.press("r")
-  wait(3s)
-  @tab.press("n")
-  wait(300ms)
+// The next reading will be of another slab.
+fn Viewer.use_up_a_slab(self, motor: Int, band: Int = 24) {
+  @sweep(motor, band)
+  @take_a_new_slab()
 }
 
 fn Viewer.is_warning(self) -> Bool {
@@ -40,13 +28,13 @@ fn Viewer.clear(self) {
 
 test "once there's room, a tab saves all its readings, and loses none of another tab's" {
   set_time_limit(10m)
-  (first, second) = (open_bench(), open_bench())
+  (first, second) = (Viewer.at_a_new_slab(), Viewer.at_a_new_slab())
   first.tab.set_storage_full(true)
-  first.sweep(28)
+  first.use_up_a_slab(28)
   expect first.is_warning()
   first.tab.set_storage_full(false)
-  second.sweep(30)
-  for motor in [32, 34] { first.sweep(motor) }
+  second.use_up_a_slab(30)
+  for motor in [32, 34] { first.use_up_a_slab(motor) }
 
   var all: List<Text> = ["Slab 3: 34 mm/s", "Slab 2: 32 mm/s", "Slab 1: 30 mm/s", "Slab 1: 28 mm/s"]
   for viewer in [first, second] {
@@ -68,7 +56,7 @@ test "once there's room, a tab saves all its readings, and loses none of another
 test "whichever tab sweeps or clears, and whenever the storage is full, just the right readings last" {
   set_time_limit(15m)
   var rng = random.new(each(1, 3))
-  viewers = [open_bench(), open_bench()]
+  viewers = [Viewer.at_a_new_slab(), Viewer.at_a_new_slab()]
   var kept = List<Text>(), unsaved = [List<Text>(), List<Text>()]
   for turn in 0..10 {
     // The last two turns give each tab a chance to save.
@@ -79,7 +67,7 @@ test "whichever tab sweeps or clears, and whenever the storage is full, just the
       viewer.clear()
       (kept, unsaved[tab]) = ([], [])
     } else {
-      viewer.sweep(40, band: 16 + 2 * turn)
+      viewer.use_up_a_slab(40, band: 16 + 2 * turn)
       unsaved[tab].push("{16 + 2 * turn} mm")
       if not is_full { kept.append(replace(edit unsaved[tab], [])) }
     }
@@ -96,12 +84,12 @@ test "whichever tab sweeps or clears, and whenever the storage is full, just the
 
 test "an unsaved reading stays picked when another tab saves one, and Clear is saved with both gone" {
   set_time_limit(10m)
-  (first, second) = (open_bench(), open_bench())
+  (first, second) = (Viewer.at_a_new_slab(), Viewer.at_a_new_slab())
   first.tab.set_storage_full(true)
-  first.sweep(28)
+  first.use_up_a_slab(28)
   for label in ["Notebook", "Plot Slab 1 at 9.4 s"] { first.tab.click(label) }
   first.tab.set_storage_full(false)
-  second.sweep(30)
+  second.use_up_a_slab(30)
   expect first.text(".key b") == "Slab 1, 1.0 passes, Motor 28 mm/s, Band 24 mm"
 
   first.tab.click("Close")

@@ -2,8 +2,8 @@ import json
 import test_tabs { BrowserTab, becomes_true, css, open_blank_tab, open_tab, wait }
 import ../assay { Purity }
 import ../seeds { Seeds }
-import ../twin { TwinSeeds }
-import ../viewer { Viewer }
+import ../testing/fixed_seeds { FixedSeeds }
+import ../testing/viewer { Viewer, wait_for_a_ring }
 import ./notebook { Notebook }
 import ./samples { by_hand, first_pass }
 
@@ -39,14 +39,6 @@ fn read_notebook(tab: BrowserTab) -> List<List<Text>> {
   listed
 }
 
-// The autopilot is off, time runs at 4×, and a new slab is in the chucks.
-fn at_a_new_slab() -> Viewer {
-  viewer = Viewer()
-  for label in ["Autopilot", "4×", "New slab"] { viewer.tab.click(label) }
-  wait(500ms)
-  viewer
-}
-
 test "an empty notebook says how to measure k" {
   tab = open_tab("/")
   tab.click("Notebook")
@@ -71,9 +63,9 @@ test "the notebook lists each reading's figures, newest first" {
 }
 
 test "two rings sent in turn give two readings, which outlast a reload as the numbering does"
-    with Seeds = TwinSeeds {} {
+    with Seeds = FixedSeeds {} {
   set_time_limit(10m)
-  viewer = at_a_new_slab()
+  viewer = Viewer.at_a_new_slab()
   tab = viewer.tab
   tab.click("Send a ring")
 
@@ -113,7 +105,7 @@ test "two rings sent in turn give two readings, which outlast a reload as the nu
 
 test "a Band that's moved and put back reads mixed, and a discarded melt writes nothing" {
   set_time_limit(10m)
-  viewer = at_a_new_slab()
+  viewer = Viewer.at_a_new_slab()
   tab = viewer.tab
   tab.click("Send a ring")
   wait(3s)
@@ -125,20 +117,17 @@ test "a Band that's moved and put back reads mixed, and a discarded melt writes 
 
   tab.click("Send a ring")
   wait(3s)
-  tab.click("New slab")
-  wait(500ms)
+  viewer.take_a_new_slab()
   expect read_notebook(tab) == [mixed] and viewer.text(".bench-time") == "0.0 s bench time"
 
-  tab.type("Motor", "18")
-  tab.click("Send a ring")
-  wait(4500ms)
+  viewer.sweep(motor: 18)
   [newest, _] = read_notebook(tab) else panic("there should be two readings")
   expect newest[0] == "Slab 2" and newest[3] == "18 mm/s" and newest[9].starts_with("Copper 0.")
 }
 
 test "a ring that's held in the middle for a second reads half a pass, by hand" {
   set_time_limit(10m)
-  viewer = at_a_new_slab()
+  viewer = Viewer.at_a_new_slab()
   viewer.press_at(60.0)
   wait(300ms)
   viewer.tab.pointer_up()
@@ -150,7 +139,7 @@ test "a ring that's held in the middle for a second reads half a pass, by hand" 
 
 test "the autopilot writes one reading by the time that it saws, with its piece's length" {
   set_time_limit(10m)
-  viewer = at_a_new_slab()
+  viewer = Viewer.at_a_new_slab()
   viewer.tab.click("Autopilot")
   wait(20s)
   expect becomes_true(5s, () => viewer.text(".kept b") != "")
@@ -267,14 +256,11 @@ fn tab_to(tab: BrowserTab, target: Str) {
 
 test "three slabs swept at three speeds plot as three profiles, whose curves end at 216 mm" {
   set_time_limit(10m)
-  viewer = at_a_new_slab()
+  viewer = Viewer.at_a_new_slab()
   tab = viewer.tab
-  for (motor, time) in [("4", 19s), ("18", 5s), ("28", 3s)] {
-    tab.type("Motor", motor)
-    tab.click("Send a ring")
-    wait(time)
-    tab.click("New slab")
-    wait(500ms)
+  for motor in [4, 18, 28] {
+    viewer.sweep(motor)
+    viewer.take_a_new_slab()
   }
 
   tab.click("Notebook")
@@ -345,24 +331,18 @@ test "a full notebook fits a phone, and the keyboard reaches its oldest reading"
   expect key_of(tab)[0].starts_with("Slab 1,")
 }
 
-// Sends a ring along each of these benches at the same moment, and lets them finish.
-fn sweep_fast(viewers: [Viewer]) {
-  for viewer in viewers {
-    viewer.tab.type("Motor", "28")
-    viewer.tab.press("r")
-  }
-
-  wait(3s)
-}
-
 fn slabs_and_passes(viewer: Viewer) -> List<Text> {
   read_notebook(viewer.tab).map(cells => "{cells[0]}: {cells[1]}")
 }
 
 test "two tabs that sweep at once share the notebook, and their slabs get different numbers" {
   set_time_limit(10m)
-  (one, other) = (at_a_new_slab(), at_a_new_slab())
-  for _ in 0..2 { sweep_fast([one, other]) }
+  (one, other) = (Viewer.at_a_new_slab(), Viewer.at_a_new_slab())
+  for _ in 0..2 {
+    for viewer in [one, other] { viewer.send_ring(motor: 28) }
+    wait_for_a_ring(motor: 28)
+  }
+
   expect slabs_and_passes(one) == slabs_and_passes(other)
   expect slabs_and_passes(one).sorted()
     == ["Slab 1: 1.0", "Slab 1: 2.0", "Slab 2: 1.0", "Slab 2: 2.0"]
@@ -370,9 +350,9 @@ test "two tabs that sweep at once share the notebook, and their slabs get differ
 
 test "with no room to save, the notebook says so, and the readings can still be read" {
   set_time_limit(10m)
-  viewer = at_a_new_slab()
+  viewer = Viewer.at_a_new_slab()
   viewer.tab.set_storage_full(true)
-  for _ in 0..2 { sweep_fast([viewer]) }
+  for _ in 0..2 { viewer.sweep(motor: 28) }
   expect slabs_and_passes(viewer) == ["Slab 1: 2.0", "Slab 1: 1.0"]
   viewer.tab.click("Notebook")
   expect viewer.text(".notebook .alert")

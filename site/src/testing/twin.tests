@@ -1,18 +1,9 @@
 // A second world that's given the same slab and the same moves as the page's, and so can say
 // exactly what the page should show.
-import ./impurity { Kind }
-import ./rail { Settings }
-import ./seeds { Seeds }
+import ../impurity { Kind }
+import ../rail { Settings }
 import ./viewer { Viewer }
-import ./world { World }
-
-pub const twin_seed = 7
-
-pub data TwinSeeds {}
-
-pub TwinSeeds is Seeds {
-  fn first(self) -> Int { twin_seed }
-}
+import ../world { World }
 
 // Where the sliders start: 12 mm/s and 24 mm.
 pub const starting_settings = Settings { speed: 6, band: 12 }
@@ -27,7 +18,7 @@ fn count_between(twin: World, kind: Kind, from: Int, to: Int) -> Int {
 // The mark's label has the length and the place of the twin's piece, and the legend has its counts.
 pub fn expect_same_piece(viewer: Viewer, twin: World) {
   piece = twin.mark else panic("the twin has nothing marked")
-  expect viewer.marked_millimeters() == 2 * (piece.to - piece.from)
+  expect viewer.bracketed_length() == 2 * (piece.to - piece.from)
   expect viewer.place_of(".mark").is_near(F64(piece.from + piece.to) / 2.0, 0.25)
   expect_counts(viewer, twin, piece.from, piece.to)
 }

@@ -1,9 +1,11 @@
 // Helpers for the tests that look at the page. Places are in cells from the slab's top left corner,
 // and are worked out here without the page's own layout.
 import test_tabs { BrowserTab, TestColor, css, open_blank_tab, wait }
+import ../impurity { Kind }
 
 pub type Viewer { pub tab: BrowserTab, left: F64, top: F64, scale: F64 }
 
+// The page just as it opens, with the autopilot on and its first ring on the slab.
 pub fn Viewer.new(width: Int = 900, height: Int = 640, is_phone: Bool = false) -> Viewer {
   tab = open_blank_tab()
   tab.add_gpu()
@@ -16,6 +18,36 @@ pub fn Viewer.new(width: Int = 900, height: Int = 640, is_phone: Bool = false) -
   scale = min(box.width / 144.0, box.height / 80.0)
   Viewer { tab, scale, left: box.width / 2.0 - 60.0 * scale, top: box.height / 2.0 - 25.0 * scale }
 }
+
+// The autopilot is off, and a raw slab with no ring is in the chucks. Time runs at 4×, so that a
+// test has fewer frames to wait for.
+pub fn Viewer.at_a_new_slab(width: Int = 900, height: Int = 640, is_phone: Bool = false) -> Viewer {
+  viewer = Viewer(width: width, height: height, is_phone: is_phone)
+  for label in ["Autopilot", "4×"] { viewer.tab.click(label) }
+  viewer.take_a_new_slab()
+  viewer
+}
+
+// This and `sweep` wait as long as they need to at 4×.
+pub fn Viewer.take_a_new_slab(self) {
+  @tab.click("New slab")
+  wait(300ms)
+}
+
+// Sets the sliders, sends one ring, and waits until it has gone and the slab has frozen.
+pub fn Viewer.sweep(self, motor: Int = 12, band: Int = 24) {
+  @send_ring(motor, band)
+  wait_for_a_ring(motor)
+}
+
+pub fn Viewer.send_ring(self, motor: Int = 12, band: Int = 24) {
+  @tab.type("Motor", "{motor}")
+  @tab.type("Band", "{band}")
+  @tab.click("Send a ring")
+}
+
+// The rail is 288 mm long.
+pub fn wait_for_a_ring(motor: Int) { wait(288s / motor / 4 + 500ms) }
 
 // Drawing is slow in a test, so this draws only the last frame of that time.
 pub fn Viewer.look_after(self, time: Duration) {
@@ -78,8 +110,11 @@ pub fn Viewer.down(self, x: F64, from_y: F64, to_y: F64) -> List<TestColor> {
 
 pub fn Viewer.text(self, selector: Str) -> Text { @tab.texts(css(selector)).join(" | ") }
 
-pub fn Viewer.marked_millimeters(self) -> Int {
-  @text(".mark").replace("Keep ", "").replace(" mm", "").to_int() else panic("nothing is marked")
+// The millimeters on the bracket's label, which has to be the mark's, or else that impurity's.
+pub fn Viewer.bracketed_length(self, alone: Kind? = none) -> Int {
+  opening = alone.map(kind => "{kind.title} alone: ") else "Keep "
+  label = @text(".mark")
+  label.strip_prefix(opening)?.strip_suffix(" mm")?.to_int() else panic("the label is {label}")
 }
 
 // The place along the slab that a label is centered on.

@@ -1,6 +1,7 @@
 import test_tabs { BoundingBox, becomes_true, css, open_tab, role, wait }
 import ./assay { Purity }
 import ./testing/fixed_seeds { FixedSeeds, usual_seed }
+import ./testing/readings { read_notebook }
 import ./testing/twin { expect_same_piece, starting_settings }
 import ./testing/viewer {
   Viewer, is_clear, is_dark, is_green, is_orange, is_pink, is_red, is_white, is_yellow,
@@ -549,5 +550,5 @@ test "the autopilot makes up the rest of the ten passes after five with one ring
   viewer.tab.click("Autopilot")
   wait(12s)
   expect becomes_true(5s, () => viewer.text(".kept div") == "99.97% in 10 passes")
-  expect viewer.readings()[0][1] == "10.0"
+  expect read_notebook(viewer.tab)[0].passes == "10.0"
 }

@@ -3,6 +3,7 @@ import ./assay { Purity }
 import ./autopilot
 import ./seeds { Seeds }
 import ./testing/fixed_seeds { FixedSeeds, usual_seed }
+import ./testing/readings { read_notebook }
 import ./testing/twin { expect_same_piece, expect_same_piece_alone, starting_settings }
 import ./testing/viewer { Viewer, is_green, is_pink, is_white, is_yellow }
 
@@ -271,8 +272,9 @@ test "the autopilot saws the mark while copper is alone on view, and leaves it a
   for target in [css(".copper"), "Autopilot"] { viewer.tab.click(target) }
   wait(20s)
   expect becomes_true(5s, () => viewer.text(".kept b") != "")
-  [reading] = viewer.readings() else panic("there should be one reading")
-  expect reading[1..3] == ["10.0", "76.7 s"] and reading[6] == viewer.text(".kept b")
+  [reading] = read_notebook(viewer.tab) else panic("there should be one reading")
+  expect reading.passes == "10.0" and reading.bench_time == "76.7 s"
+  expect reading.length(:fine) == viewer.text(".kept b")
   wait(500ms)
   expect viewer.text(".mark").starts_with("Copper alone: ")
 }

@@ -2,6 +2,7 @@
 import test_tabs { becomes_true, css, wait }
 import ./seeds { Seeds }
 import ./testing/fixed_seeds { FixedSeeds }
+import ./testing/readings { read_notebook }
 import ./testing/viewer { Viewer, is_green }
 
 with test_tabs
@@ -17,9 +18,9 @@ test "a swipe in mid-pass that begins clear of the slab leaves the pass its k"
   expect viewer.swipe_scrolls(x, y, down: -90.0) == scrolls
 
   wait(7s)
-  [reading] = viewer.readings() else panic("there should be one reading")
-  expect reading[1..4] == ["1.0", "22.1 s", "12 mm/s"]
-  expect any k in 4..=8 { reading[9].starts_with("Copper 0.0{k},") }
+  [reading] = read_notebook(viewer.tab) else panic("there should be one reading")
+  expect reading.passes == "1.0" and reading.bench_time == "22.1 s" and reading.motor == "12 mm/s"
+  expect any k in 4..=8 { reading.k.starts_with("Copper 0.0{k},") }
 }
 
 test "a swipe that scrolls leaves the autopilot on" {
@@ -44,7 +45,7 @@ test "a swipe that scrolls leaves the saw waiting, and a sideways drag on the sl
   expect is_green(viewer.color(90.0, -10.5)) and not viewer.sees_melt(60.0)
   viewer.tab.finger_up(1)
   wait(2s)
-  expect viewer.readings()[0][3] == "by hand"
+  expect read_notebook(viewer.tab)[0].motor == "by hand"
 }
 
 // The rail is at -10.5 and the bracket at 31.5. 24 mm is 12 cells, and the slab has 120.

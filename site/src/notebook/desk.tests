@@ -1,6 +1,7 @@
 // Two tabs that share a browser whose storage fills up.
 import random
 import test_tabs { css }
+import ../testing/readings { read_notebook }
 import ../testing/viewer { Viewer }
 
 with test_tabs
@@ -19,7 +20,7 @@ fn Viewer.is_warning(self) -> Bool {
 }
 
 fn Viewer.slabs_and_motors(self) -> List<Text> {
-  @readings().map(cells => "{cells[0]}: {cells[3]}")
+  read_notebook(@tab).map(row => "{row.slab}: {row.motor}")
 }
 
 fn Viewer.clear(self) {
@@ -73,13 +74,14 @@ test "whichever tab sweeps or clears, and whenever the storage is full, just the
     }
 
     for index, shown in viewers {
-      expect shown.readings().map(cells => cells[4]).sorted() == (kept + unsaved[index]).sorted()
+      expect read_notebook(shown.tab).map(row => row.band).sorted()
+        == (kept + unsaved[index]).sorted()
       expect shown.is_warning() == not unsaved[index].is_empty()
     }
   }
 
   viewers[0].tab.reload()
-  expect viewers[0].readings().map(cells => cells[4]).sorted() == kept.sorted()
+  expect read_notebook(viewers[0].tab).map(row => row.band).sorted() == kept.sorted()
 }
 
 test "an unsaved reading stays picked when another tab saves one, and Clear is saved with both gone" {
@@ -96,5 +98,5 @@ test "an unsaved reading stays picked when another tab saves one, and Clear is s
   first.clear()
   expect not first.is_warning()
   first.tab.reload()
-  expect first.readings() == [] and second.readings() == []
+  expect read_notebook(first.tab) == [] and read_notebook(second.tab) == []
 }

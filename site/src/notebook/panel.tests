@@ -3,6 +3,7 @@ import test_tabs { BrowserTab, becomes_true, css, open_blank_tab, open_tab, wait
 import ../assay { Purity }
 import ../seeds { Seeds }
 import ../testing/fixed_seeds { FixedSeeds }
+import ../testing/readings { read_notebook }
 import ../testing/viewer { Viewer, wait_for_a_ring }
 import ./notebook { Notebook }
 import ./samples { by_hand, first_pass }
@@ -27,18 +28,6 @@ fn three_readings() -> Notebook {
   book
 }
 
-// Each row's cells.
-fn rows(tab: BrowserTab) -> List<List<Text>> {
-  tab.texts(css(".readings td")).chunks(10).map(cells => cells.list())
-}
-
-fn read_notebook(tab: BrowserTab) -> List<List<Text>> {
-  tab.click("Notebook")
-  listed = rows(tab)
-  tab.click("Close")
-  listed
-}
-
 test "an empty notebook says how to measure k" {
   tab = open_tab("/")
   tab.click("Notebook")
@@ -55,7 +44,8 @@ test "a notebook that can't be read is owned up to" {
 }
 
 test "the notebook lists each reading's figures, newest first" {
-  expect rows(open_with(three_readings())).map(cells => cells.join("|")) == [
+  cells = open_with(three_readings()).texts(css(".readings td"))
+  expect cells.chunks(10).map(row => row.join("|")) == [
     "Slab 2|1.0|22.1 s|12 mm/s|24 mm|96 mm|8 mm|0 mm|Autopilot|Copper 0.06, gallium 0.17",
     "Slab 1|3.5|80.0 s|by hand|mixed|214 mm|170 mm|62 mm|Me|No k: this wasn't the slab's first melt",
     "Slab 1|1.0|22.1 s|12 mm/s|24 mm|96 mm|8 mm|0 mm|Me|Copper 0.06, gallium 0.17",
@@ -72,13 +62,14 @@ test "two rings sent in turn give two readings, which outlast a reload as the nu
   // The bench runs on while the notebook is open.
   tab.click("Notebook")
   wait(7s)
-  [first] = rows(tab) else panic("there should be one reading")
-  expect first[..5] == ["Slab 1", "1.0", "22.1 s", "12 mm/s", "24 mm"] and first[8] == "Me"
-  expect first[9].starts_with("Copper 0.0")
+  [first] = read_notebook(tab) else panic("there should be one reading")
+  expect first.slab == "Slab 1" and first.passes == "1.0" and first.bench_time == "22.1 s"
+  expect first.motor == "12 mm/s" and first.band == "24 mm" and first.run_by == "Me"
+  expect first.k.starts_with("Copper 0.0")
   tab.click("Close")
-  for index, purity in Purity.all {
+  for purity in Purity.all {
     tab.click(purity.title)
-    length = first[5 + index]
+    length = first.length(purity)
     expect viewer.text(".mark")
       == if length == "0 mm" { "Nothing is pure enough yet" } else { "Keep {length}" }
   }
@@ -92,7 +83,8 @@ test "two rings sent in turn give two readings, which outlast a reload as the nu
   wait(4s)
   both = read_notebook(tab)
   expect both.size == 2 and both[1] == first
-  expect both[0][..3] == ["Slab 1", "2.0", "44.3 s"] and both[0][9].starts_with("No k")
+  expect both[0].slab == "Slab 1" and both[0].passes == "2.0" and both[0].bench_time == "44.3 s"
+  expect both[0].k.starts_with("No k")
 
   tab.reload()
   expect read_notebook(tab) == both
@@ -100,7 +92,7 @@ test "two rings sent in turn give two readings, which outlast a reload as the nu
   expect tab.downloads().map(file => file.text().lines().size) == [7]
   for label in ["Autopilot", "4×"] { tab.click(label) }
   wait(6s)
-  expect read_notebook(tab).map(cells => cells[0]) == ["Slab 2", "Slab 1", "Slab 1"]
+  expect read_notebook(tab).map(row => row.slab) == ["Slab 2", "Slab 1", "Slab 1"]
 }
 
 test "a Band that's moved and put back reads mixed, and a discarded melt writes nothing" {
@@ -113,7 +105,7 @@ test "a Band that's moved and put back reads mixed, and a discarded melt writes 
   tab.type("Band", "24")
   wait(3500ms)
   [mixed] = read_notebook(tab) else panic("there should be one reading")
-  expect mixed[3..5] == ["12 mm/s", "mixed"] and mixed[9] == "No k: the Band changed"
+  expect mixed.motor == "12 mm/s" and mixed.band == "mixed" and mixed.k == "No k: the Band changed"
 
   tab.click("Send a ring")
   wait(3s)
@@ -122,7 +114,7 @@ test "a Band that's moved and put back reads mixed, and a discarded melt writes 
 
   viewer.sweep(motor: 18)
   [newest, _] = read_notebook(tab) else panic("there should be two readings")
-  expect newest[0] == "Slab 2" and newest[3] == "18 mm/s" and newest[9].starts_with("Copper 0.")
+  expect newest.slab == "Slab 2" and newest.motor == "18 mm/s" and newest.k.starts_with("Copper 0.")
 }
 
 test "a ring that's held in the middle for a second reads half a pass, by hand" {
@@ -133,8 +125,8 @@ test "a ring that's held in the middle for a second reads half a pass, by hand" 
   viewer.tab.pointer_up()
   wait(3500ms)
   [held] = read_notebook(viewer.tab) else panic("there should be one reading")
-  expect viewer.text(".passes") == "0.5 passes" and held[1] == "0.5"
-  expect held[3..5] == ["by hand", "24 mm"] and held[9] == "No k: a ring was held"
+  expect viewer.text(".passes") == "0.5 passes" and held.passes == "0.5"
+  expect held.motor == "by hand" and held.band == "24 mm" and held.k == "No k: a ring was held"
 }
 
 test "the autopilot writes one reading by the time that it saws, with its piece's length" {
@@ -144,8 +136,9 @@ test "the autopilot writes one reading by the time that it saws, with its piece'
   wait(20s)
   expect becomes_true(5s, () => viewer.text(".kept b") != "")
   [row] = read_notebook(viewer.tab) else panic("there should be one reading")
-  expect row[..3] == ["Slab 1", "10.0", "76.7 s"] and row[6] == viewer.text(".kept b")
-  expect row[8..] == ["Autopilot", "No k: more than one ring swept the slab"]
+  expect row.slab == "Slab 1" and row.passes == "10.0" and row.bench_time == "76.7 s"
+  expect row.length(:fine) == viewer.text(".kept b")
+  expect row.run_by == "Autopilot" and row.k == "No k: more than one ring swept the slab"
 
   viewer.tab.reload()
   wait(100ms)
@@ -301,7 +294,7 @@ test "Clear asks first, and nothing is lost unless the answer is yes" {
   before = tab.stored(:local, "notebook")
   tab.click("Clear")
   if each(true, false) { tab.click("Cancel") } else { tab.press("escape") }
-  expect rows(tab).size == 3
+  expect read_notebook(tab).size == 3
     and tab.stored(:local, "notebook") == before
     and tab.is_focused("Clear")
 
@@ -332,7 +325,7 @@ test "a full notebook fits a phone, and the keyboard reaches its oldest reading"
 }
 
 fn slabs_and_passes(viewer: Viewer) -> List<Text> {
-  read_notebook(viewer.tab).map(cells => "{cells[0]}: {cells[1]}")
+  read_notebook(viewer.tab).map(row => "{row.slab}: {row.passes}")
 }
 
 test "two tabs that sweep at once share the notebook, and their slabs get different numbers" {

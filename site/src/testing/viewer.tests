@@ -84,14 +84,6 @@ pub fn Viewer.swipe_scrolls(self, x: F64, y: F64, right: F64 = 0.0, down: F64 = 
   @tab.bounding_box(css("canvas")) != before
 }
 
-// The cells of each row in the notebook, newest first.
-pub fn Viewer.readings(self) -> List<List<Text>> {
-  @tab.click("Notebook")
-  listed = @tab.texts(css(".readings td")).chunks(10).map(cells => cells.list())
-  @tab.click("Close")
-  listed
-}
-
 pub fn Viewer.color(self, x: F64, y: F64) -> TestColor {
   @tab.color_at(css("canvas"), @left + x * @scale, @top + y * @scale)
 }

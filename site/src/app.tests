@@ -2,10 +2,11 @@ import test_tabs { BoundingBox, becomes_true, css, open_tab, role, wait }
 import ./assay { Purity }
 import ./testing/fixed_seeds { FixedSeeds, usual_seed }
 import ./testing/readings { read_notebook }
-import ./testing/twin { expect_same_piece, starting_settings }
+import ./testing/twin { expect_same_piece }
 import ./testing/viewer {
   Viewer, is_clear, is_dark, is_green, is_orange, is_pink, is_red, is_white, is_yellow,
 }
+import ./testing/worlds { run_for, run_until, sliders }
 
 with test_tabs
 
@@ -98,11 +99,11 @@ test "the saw cuts at the mark, the piece lands on the shelf, and a raw slab fol
 
   var twin = World(usual_seed)
   twin.choose(:fair)
-  for _ in 0..4 * 60 { twin.step(starting_settings) }
+  run_for(edit twin, 4s)
   twin.send_ring()
-  for _ in 0..6 * 60 { twin.step(starting_settings) }
+  run_for(edit twin, 6s)
   twin.saw()
-  while twin.phase == :cooling { twin.step(starting_settings) }
+  run_until(edit twin, it => it.phase != :cooling)
   expect_same_piece(viewer, twin)
 
   // This purity allows five specks to a millimeter.
@@ -143,7 +144,7 @@ test "in the middle of a pass, the mark and the legend give just the piece for e
   var twin = World(usual_seed)
   for _ in 0..4 * 8 * 60 {
     autopilot.act(edit twin)
-    twin.step(starting_settings)
+    twin.step(sliders())
   }
 
   expect not twin.furnace.slab.is_solid()

@@ -1,11 +1,12 @@
 import random
 import ./rail { Settings }
+import ./testing/worlds { run_for, run_until, sliders, world_at_a_new_slab }
 
 // Lets the autopilot work until it starts on its second slab.
-fn after_one_slab(edit world: World, speed: F32) {
+fn after_one_slab(edit world: World, motor: Int) {
   for _ in 0..120 * 60 {
     act(edit world)
-    world.step(Settings { speed, band: 12 })
+    world.step(sliders(motor))
     if world.phase == :loading { return }
   }
 
@@ -15,7 +16,7 @@ fn after_one_slab(edit world: World, speed: F32) {
 test "left alone, it sweeps ten times and keeps over half of the slab" {
   set_time_limit(2m)
   var world = World(1)
-  after_one_slab(edit world, 6)
+  after_one_slab(edit world, motor: 12)
   [kept] = world.shelf.recent else panic("one piece should be kept")
   expect kept.passes == 10 and 120 < kept.piece.millimeters() < 200
 }
@@ -24,7 +25,7 @@ test "it gives up on a slab that has nothing worth keeping" {
   set_time_limit(2m)
   var world = World(1)
   world.choose(:superb)
-  after_one_slab(edit world, 20)
+  after_one_slab(edit world, motor: 40)
   expect world.shelf.recent.is_empty()
 }
 
@@ -34,18 +35,17 @@ test "rings that a person closed near the far end don't count as sweeps" {
   for _ in 0..each(3, 9) {
     world.grab(110)
     world.let_go()
-    for _ in 0..2 * 60 { world.step(Settings { speed: 9, band: 12 }) }
+    run_for(edit world, 2s, sliders(motor: 18))
   }
 
-  after_one_slab(edit world, 9)
+  after_one_slab(edit world, motor: 18)
   expect world.shelf.recent.map(kept => kept.passes) == [10]
 }
 
 test "it sends just ten rings along a new slab, however fast or wide they are" {
   set_time_limit(5m)
-  settings = Settings { speed: F32(each(9, 20)), band: F32(each(8, 20)) }
-  var world = World(1)
-  world.discard_slab()
+  settings = sliders(motor: each(18, 40), band: each(16, 40))
+  var world = world_at_a_new_slab()
   while world.rail.started < 10 or not world.is_still() {
     act(edit world)
     world.step(settings)
@@ -58,28 +58,28 @@ test "it sends just ten rings along a new slab, however fast or wide they are" {
 test "it counts the passes that were made with one ring, which was never let go" {
   set_time_limit(3m)
   (mine, rings, total) = each((5, 5, 10), (11, 0, 11))
-  var world = at_a_new_slab()
+  var world = world_at_a_new_slab()
   world.grab(-10)
   for pass in 0..mine {
     world.pull(if pass % 2 == 0 { 130 } else { -10 })
-    for _ in 0..8 * 60 { world.step(Settings { speed: 6, band: 12 }) }
+    run_for(edit world, 8s)
   }
 
   expect world.furnace.passes_in_tenths().units == 10 * mine
   world.let_go()
-  expect rings_sent(edit world, Settings { speed: 6, band: 12 }) == rings
+  expect rings_sent(edit world) == rings
   expect world.furnace.passes_in_tenths().units == 10 * total
 }
 
 test "after half a pass of mine, it ends at ten and a half" {
   set_time_limit(2m)
-  var world = at_a_new_slab()
+  var world = world_at_a_new_slab()
   world.grab(60)
-  for _ in 0..60 { world.step(Settings { speed: 6, band: 12 }) }
+  run_for(edit world, 1s)
   world.let_go()
-  while not world.is_still() { world.step(Settings { speed: 6, band: 12 }) }
+  run_until(edit world, it => it.is_still())
   expect world.furnace.passes_in_tenths() == 0.5
-  expect rings_sent(edit world, Settings { speed: 6, band: 12 }) == 10
+  expect rings_sent(edit world) == 10
   expect world.furnace.passes_in_tenths() == 10.5
 }
 
@@ -88,8 +88,8 @@ test "after half a pass of mine, it ends at ten and a half" {
 test "however a person's passes were made, it sends just the rings needed to reach ten" {
   set_time_limit(10m)
   var rng = random.new(each(0..24))
-  settings = Settings { speed: F32(5 + rng.below(16)), band: F32(8 + rng.below(13)) }
-  var world = if rng.below(2) == 0 { World(1) } else { at_a_new_slab() }
+  settings = sliders(motor: 10 + 2 * rng.below(16), band: 16 + 2 * rng.below(13))
+  var world = if rng.below(2) == 0 { World(1) } else { world_at_a_new_slab() }
   for _ in 0..rng.below(12) {
     match rng.below(4) {
       0 => world.send_ring()
@@ -99,7 +99,7 @@ test "however a person's passes were made, it sends just the rings needed to rea
         world.grab(-12)
         for pass in 0..rng.below(6) {
           world.pull(if pass % 2 == 0 { 132 } else { -12 })
-          for _ in 0..6 * 60 { world.step(settings) }
+          run_for(edit world, 6s, settings)
         }
       }
     }
@@ -109,21 +109,14 @@ test "however a person's passes were made, it sends just the rings needed to rea
 
   world.let_go()
   var left_alone = copy world
-  while not left_alone.is_still() { left_alone.step(settings) }
+  run_until(edit left_alone, it => it.is_still(), settings)
   mine = left_alone.furnace.passes()
   expect rings_sent(edit world, settings) == max(10 - mine, 0)
   expect world.furnace.passes() == max(mine, 10)
 }
 
-fn at_a_new_slab() -> World {
-  var world = World(1)
-  world.discard_slab()
-  while world.phase == :loading { world.step(Settings { speed: 6, band: 12 }) }
-  world
-}
-
 // Lets the autopilot work until it's ready to saw the slab or throw it away.
-fn rings_sent(edit world: World, settings: Settings) -> Int {
+fn rings_sent(edit world: World, settings: Settings = sliders()) -> Int {
   before = world.rail.started
   while not (world.is_still() and world.furnace.passes() >= 10) {
     act(edit world)

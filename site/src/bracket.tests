@@ -4,8 +4,9 @@ import ./autopilot
 import ./seeds { Seeds }
 import ./testing/fixed_seeds { FixedSeeds, usual_seed }
 import ./testing/readings { read_notebook }
-import ./testing/twin { expect_same_piece, expect_same_piece_alone, starting_settings }
+import ./testing/twin { expect_same_piece, expect_same_piece_alone }
 import ./testing/viewer { Viewer, is_green, is_pink, is_white, is_yellow }
+import ./testing/worlds { sliders }
 
 with test_tabs
 
@@ -125,7 +126,7 @@ test "with time stopped in mid-pass, each name and purity gives just its piece, 
   var twin = World(usual_seed)
   for _ in 0..4 * 6 * 60 {
     autopilot.act(edit twin)
-    twin.step(starting_settings)
+    twin.step(sliders())
   }
 
   expect not twin.furnace.slab.is_solid()

@@ -1,10 +1,10 @@
-import ./rail { Settings }
+import ./testing/worlds { run_for, run_until, sliders }
 
 fn advice_after_pulling_to(x: F32) -> Text {
   var world = World(1)
   world.grab(60)
   world.pull(x)
-  for _ in 0..15 { world.step(Settings { speed: 6, band: 12 }) }
+  run_for(edit world, 250ms)
   advice(world)
 }
 
@@ -18,24 +18,24 @@ test "the coach tells a gentle drag from a hurried one, and from one that goes b
 test "a fast motor's ring isn't called hurried while a held one keeps it still" {
   var world = World(1)
   world.grab(30)
-  for _ in 0..3 * 60 { world.step(Settings { speed: 20, band: 12 }) }
+  run_for(edit world, 3s, sliders(motor: 40))
   expect world.rail.rings.size == 2 and advice(world).starts_with("Ease it")
 }
 
 test "the coach doesn't say that the saw is waiting for a band on a cold slab" {
   var world = World(1)
   world.choose(:fair)
-  while not world.is_still() { world.step(Settings { speed: 9, band: 12 }) }
+  run_until(edit world, it => it.is_still(), sliders(motor: 18))
   world.saw()
   expect world.phase == :cooling and not advice(world).contains("band")
 }
 
 test "all through the saw's wait, the coach speaks of a band just while there's a ring or a melt" {
   set_time_limit(2m)
-  settings = Settings { speed: 9, band: F32(each(8, 20)) }
+  settings = sliders(motor: 18, band: each(16, 40))
   var world = World(1)
   world.choose(:fair)
-  for _ in 0..each(8, 14, 18) * 60 { world.step(settings) }
+  run_for(edit world, each(8s, 14s, 18s), settings)
   world.saw()
   expect world.phase == :cooling
   while world.phase != :shelving {

@@ -1,27 +1,7 @@
 import ./autopilot
 import ./rail { Settings }
+import ./testing/worlds { run_for, run_until, sliders, world_at_a_new_slab }
 import ./world { World }
-
-// The ticket's cases give the sliders in millimeters, and start at 12 mm/s and 24 mm.
-fn sliders(motor: Int = 12, band: Int = 24) -> Settings {
-  Settings { speed: F32(motor) / 2, band: F32(band) / 2 }
-}
-
-fn new_slab(seed: Int = 1) -> World {
-  var world = World(seed)
-  world.discard_slab()
-  expect run_for(edit world, 1s) == []
-  world
-}
-
-fn run_for(edit world: World, time: Duration, settings: Settings = sliders()) -> List<Reading> {
-  var readings = List<Reading>()
-  for _ in 0..time.ms() * 60 / 1000 {
-    if world.step(settings) is some(reading) { readings.push(reading) }
-  }
-
-  readings
-}
 
 fn next_reading(edit world: World, settings: Settings = sliders()) -> Reading {
   for _ in 0..120 * 60 {
@@ -49,7 +29,7 @@ fn Reading.has_no_k(self, why: NoFit) -> Bool {
 
 test "each ring that's sent alone gives one reading, whose lengths are the mark's" {
   set_time_limit(2m)
-  var world = new_slab()
+  var world = world_at_a_new_slab()
   first = sweep(edit world)
   expect first.passes == 1.0 and first.took(22.1)
   expect first.motor == :steady(12) and first.band == :steady(24) and not first.is_by_hand
@@ -68,7 +48,7 @@ test "each ring that's sent alone gives one reading, whose lengths are the mark'
 
 test "a reading counts each impurity in twelve slices of 20 mm" {
   set_time_limit(2m)
-  var world = new_slab()
+  var world = world_at_a_new_slab()
   reading = sweep(edit world)
   for kind in Kind.all {
     places = world.furnace.slab.specks
@@ -82,7 +62,7 @@ test "a reading counts each impurity in twelve slices of 20 mm" {
 
 test "a ring that's held in the middle for a second makes half a pass, by hand" {
   set_time_limit(2m)
-  var world = new_slab()
+  var world = world_at_a_new_slab()
   world.grab(60)
   expect run_for(edit world, 1s) == []
   world.let_go()
@@ -94,7 +74,7 @@ test "a ring that's held in the middle for a second makes half a pass, by hand" 
 
 test "a slider that's moved and put back is mixed, for that melt alone" (is_stopped: Bool) {
   set_time_limit(2m)
-  var world = new_slab()
+  var world = world_at_a_new_slab()
   (moved, motor, band) = each(
     (sliders(band: 32), Dial.steady(12), Dial.mixed),
     (sliders(motor: 14), Dial.mixed, Dial.steady(24)),
@@ -112,7 +92,7 @@ test "a slider that's moved and put back is mixed, for that melt alone" (is_stop
 
 test "a ring that's taken and let go between two steps of a melt was still held" {
   set_time_limit(2m)
-  var world = new_slab()
+  var world = world_at_a_new_slab()
   world.send_ring()
   expect run_for(edit world, 11s) == []
   world.grab(world.rail.rings[0].x)
@@ -122,7 +102,7 @@ test "a ring that's taken and let go between two steps of a melt was still held"
 
 test "a slab that's thrown away in mid-melt gives no reading, and leaves nothing for the next" {
   set_time_limit(2m)
-  var world = new_slab()
+  var world = world_at_a_new_slab()
   world.grab(30)
   expect run_for(edit world, 3s) == []
   world.discard_slab()
@@ -134,7 +114,7 @@ test "a slab that's thrown away in mid-melt gives no reading, and leaves nothing
 
 test "the autopilot's ten passes are one melt, whose length is the one that reaches the shelf" {
   set_time_limit(3m)
-  var world = new_slab(), readings = List<Reading>()
+  var world = world_at_a_new_slab(), readings = List<Reading>()
   while world.shelf.recent.is_empty() {
     autopilot.act(edit world)
     if world.step(sliders()) is some(reading) { readings.push(reading) }
@@ -148,7 +128,7 @@ test "the autopilot's ten passes are one melt, whose length is the one that reac
 test "a faster pass takes less time, and has a larger k" {
   set_time_limit(2m)
   (motor, seconds, least, most) = each((4, 665, 3, 6), (18, 147, 7, 12), (28, 94, 51, 100))
-  var world = new_slab()
+  var world = world_at_a_new_slab()
   reading = sweep(edit world, sliders(motor))
   expect reading.took(Tenths.units(seconds)) and least <= reading.k(:copper).units <= most
 }
@@ -156,7 +136,7 @@ test "a faster pass takes less time, and has a larger k" {
 test "one ring gives one reading, with a k, however fast or wide it is" {
   set_time_limit(5m)
   settings = sliders(motor: each(4, 18, 40), band: each(16, 40))
-  var world = new_slab()
+  var world = world_at_a_new_slab()
   reading = sweep(edit world, settings)
   expect reading.passes == 1.0 and reading.fit(:gallium) is :found(_, _)
   expect run_for(edit world, 3s, settings) == []
@@ -170,7 +150,7 @@ test "the ring that the page opens with gives a k, if it's left alone" {
 
 test "a ring that starts partway along gives no k, though the motor drove it" {
   set_time_limit(2m)
-  var world = new_slab()
+  var world = world_at_a_new_slab()
   world.grab(each(F32(8), F32(60)))
   world.let_go()
   reading = next_reading(edit world)
@@ -179,9 +159,9 @@ test "a ring that starts partway along gives no k, though the motor drove it" {
 
 test "two rings that share one pool give no k, though they make just one pass" {
   set_time_limit(2m)
-  var world = new_slab()
+  var world = world_at_a_new_slab()
   world.send_ring()
-  while not world.can_send() { world.step(sliders(band: 40)) }
+  run_until(edit world, it => it.can_send(), sliders(band: 40))
   reading = sweep(edit world, sliders(band: 40))
   expect reading.passes == 1.0 and reading.has_no_k(:many_rings)
 }
@@ -189,9 +169,9 @@ test "two rings that share one pool give no k, though they make just one pass" {
 test "a second ring costs the first its k just if it reaches the slab before that has frozen" {
   set_time_limit(2m)
   is_early = each(true, false)
-  var world = new_slab()
+  var world = world_at_a_new_slab()
   world.send_ring()
-  while world.rail.rings[0].x < (if is_early { 114 } else { 125 }) { world.step(sliders()) }
+  run_until(edit world, it => it.rail.rings[0].x >= (if is_early { 114 } else { 125 }))
   reading = sweep(edit world)
   if is_early {
     expect reading.passes == 2.0 and reading.has_no_k(:many_rings)

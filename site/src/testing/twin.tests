@@ -1,12 +1,8 @@
 // A second world that's given the same slab and the same moves as the page's, and so can say
 // exactly what the page should show.
 import ../impurity { Kind }
-import ../rail { Settings }
 import ./viewer { Viewer }
 import ../world { World }
-
-// Where the sliders start: 12 mm/s and 24 mm.
-pub const starting_settings = Settings { speed: 6, band: 12 }
 
 // This goes by the specks' places, and not by the functions that the page calls.
 fn count_between(twin: World, kind: Kind, from: Int, to: Int) -> Int {

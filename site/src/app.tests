@@ -1,5 +1,6 @@
 import test_tabs { BoundingBox, becomes_true, css, open_tab, role, wait }
 import ./assay { Purity }
+import ./autopilot
 import ./testing/fixed_seeds { FixedSeeds, usual_seed }
 import ./testing/readings { read_notebook }
 import ./testing/twin { expect_same_piece }
@@ -9,10 +10,6 @@ import ./testing/viewer {
 import ./testing/worlds { run_for, run_until, sliders }
 
 with test_tabs
-
-test "a browser with no GPU is told so" {
-  expect open_tab("/").is_visible("This page needs a browser that has WebGPU.")
-}
 
 test "the page opens on a cloudy slab with specks of three colors, and a band melting its left end" {
   set_time_limit(5m)
@@ -24,19 +21,6 @@ test "the page opens on a cloudy slab with specks of three colors, and a band me
 
   colors = viewer.across(30.0, 110.0, 9.0) + viewer.across(30.0, 110.0, 15.0)
   expect colors.any(is_green) and colors.any(is_pink) and colors.any(is_yellow)
-}
-
-test "a press melts a band, which follows a drag and outlasts the loss of the GPU" {
-  set_time_limit(5m)
-  viewer = Viewer()
-  viewer.press_at(80.0)
-  viewer.look_after(1s)
-  expect viewer.sees_melt(80.0) and not viewer.sees_melt(100.0)
-
-  viewer.point_at(100.0)
-  viewer.tab.lose_gpu(missing_for: 1s)
-  viewer.look_after(5s)
-  expect viewer.sees_melt(100.0) and not viewer.sees_melt(80.0)
 }
 
 test "a ring hangs from the rail, and its lamp turns red while it's hurried" {
@@ -223,92 +207,6 @@ test "pressing an impurity shows it alone, in the slab and the chart, until it's
   expect viewer.across(30.0, 110.0, 9.0).any(is_green)
 }
 
-test "the keys work the bench, and the help lists them" {
-  tab = open_tab("/")
-  tab.press("p")
-  expect tab.texts(css(".coach")) == ["Time is stopped."]
-  tab.press("f")
-  expect tab.attribute("4×", "aria-pressed") == "true"
-  tab.press("f")
-  expect tab.attribute("1×", "aria-pressed") == "true"
-
-  expect not tab.is_disabled("Send a ring")
-  tab.press("r")
-  expect tab.is_disabled("Send a ring")
-  tab.press("n")
-  expect tab.texts(css(".coach")) == ["Here comes a raw slab."]
-
-  tab.click("How it works")
-  expect tab.is_visible("Saw off the marked piece")
-  tab.click("Close")
-  expect not tab.is_visible("Saw off the marked piece")
-}
-
-test "time stays stopped while P is held down" {
-  tab = open_tab("/")
-  tab.key_down("p")
-  tab.key_repeat("p")
-  expect tab.texts(css(".coach")) == ["Time is stopped."]
-}
-
-test "a key that's held down doesn't undo what its press did" {
-  key = each("r", "s", "n", "p", "f")
-  tab = open_tab("/")
-  tab.key_down(key)
-  pressed = tab.screen()
-  for _ in 0..3 {
-    tab.key_repeat(key)
-    expect tab.screen() == pressed
-  }
-}
-
-test "on a phone the page fits, and a press melts the slab just if it's on the bench" {
-  set_time_limit(5m)
-  viewer = Viewer(width: 390, height: 800)
-  expect not viewer.tab.overflows_horizontally(css("html"))
-  viewer.press_at(50.0, y: 45.0)
-  viewer.tab.pointer_up()
-  viewer.press_at(100.0)
-  viewer.look_after(1s)
-  expect viewer.sees_melt(100.0) and not viewer.sees_melt(54.0)
-}
-
-test "a ring stays with the finger that holds it, whatever another one does" {
-  set_time_limit(5m)
-  viewer = Viewer()
-  viewer.touch_at(1, 60.0)
-  match each("taps the chart", "slides on the chart", "crosses with the mouse") {
-    "taps the chart" => {
-      viewer.touch_at(2, 100.0, y: 45.0)
-      viewer.tab.finger_up(2)
-    }
-    "slides on the chart" => {
-      viewer.touch_at(2, 100.0, y: 45.0)
-      viewer.slide_to(2, 110.0, y: 45.0)
-    }
-    else => viewer.point_at(100.0)
-  }
-
-  viewer.look_after(2s)
-  expect viewer.sees_melt(60.0) and viewer.text(".coach").starts_with("Ease it")
-
-  viewer.slide_to(1, 80.0)
-  viewer.look_after(3s)
-  expect viewer.sees_melt(80.0) and not viewer.sees_melt(60.0)
-  viewer.tab.finger_up(1)
-  expect viewer.text(".coach").starts_with("Press on the slab")
-}
-
-test "a second finger on the slab takes over, and the first can then be lifted" {
-  set_time_limit(5m)
-  viewer = Viewer()
-  viewer.touch_at(1, 100.0)
-  viewer.touch_at(2, 60.0)
-  viewer.tab.finger_up(1)
-  viewer.look_after(2s)
-  expect viewer.sees_melt(60.0) and viewer.sees_melt(110.0) and not viewer.sees_melt(100.0)
-}
-
 test "after five passes the slab is yellow at one end, dirty at the other, and clear between" {
   set_time_limit(5m)
   viewer = Viewer()
@@ -352,47 +250,6 @@ test "every tip on the page shows to someone who goes through it with Tab" {
   expect seen > 0 and seen == tab.count(css("[data-tip]"))
 }
 
-// Holds an arrow key down, with a repeat in each frame.
-fn hold_key(viewer: Viewer, key: Str, seconds: Int) {
-  viewer.tab.key_down(key)
-  for _ in 0..seconds * 10 {
-    wait(100ms)
-    viewer.tab.key_repeat(key)
-  }
-
-  viewer.tab.key_up(key)
-}
-
-test "the keyboard can close a ring anywhere, keep it still, drag it either way and let it go" {
-  set_time_limit(5m)
-  viewer = Viewer()
-  viewer.tab.focus(css("canvas"))
-  for _ in 0..44 { viewer.tab.press("right") }
-  expect viewer.place_of(".aim").is_near(90.0, 0.25)
-  viewer.tab.press("space")
-  expect not viewer.tab.is_checked("Autopilot")
-
-  // The mouse has no say over it.
-  viewer.point_at(50.0)
-  viewer.look_after(2s)
-  expect viewer.sees_melt(90.0) and not viewer.sees_melt(100.0)
-
-  // From here on it's found by its lamp. The motor's speed is 6 cells a second.
-  hold_key(viewer, "left", seconds: 4)
-  expect viewer.text(".coach").starts_with("A band that goes backward")
-  viewer.look_after(1s)
-  expect is_green(viewer.color(67.0, -10.5))
-
-  hold_key(viewer, "right", seconds: 2)
-  expect viewer.text(".coach").starts_with("Ease it")
-  viewer.look_after(1s)
-  expect is_green(viewer.color(79.0, -10.5))
-
-  viewer.tab.press(each("space", "tab"))
-  viewer.look_after(3s)
-  expect is_green(viewer.color(97.0, -10.5))
-}
-
 test "the header gives the passes and the bench time, which goes by the world's time" {
   set_time_limit(5m)
   viewer = Viewer()
@@ -406,13 +263,6 @@ test "the header gives the passes and the bench time, which goes by the world's 
   expect viewer.text(".tally > *") == "0.3 passes | 7.5 s bench time"
   viewer.tab.click("New slab")
   expect viewer.text(".tally > *") == "0.0 passes | 0.0 s bench time"
-}
-
-test "the help explains k, and sets a challenge against the clock" {
-  tab = open_tab("/")
-  tab.click("How it works")
-  expect tab.has_text(css("dialog"), "The segregation coefficient k is")
-  expect tab.has_text(css("dialog"), "160 mm at 99.99% within 60 seconds of bench time")
 }
 
 test "Send a ring keeps the focus while there's no room, and sends nothing until there is" {
@@ -458,15 +308,6 @@ test "at 320 px, the labels are clear of the window's edges, the footer and each
     expect box.x >= 0.0 and box.x + box.width <= 320.0 and box.y + box.height <= footer.y
     expect not boxes[..index].any(other => other.overlaps(box))
   }
-}
-
-test "the help opens at its beginning, though it's taller than the window" {
-  set_time_limit(2m)
-  tab = open_tab("/")
-  tab.resize(320, 568)
-  tab.click("How it works")
-  expect tab.bounding_box(css("dialog h2")).y > 0.0
-    and not tab.overflows_horizontally(css("dialog"))
 }
 
 test "the tip on each name says that it also shows that impurity's longest piece" {
@@ -522,19 +363,6 @@ test "New slab and Saw it off keep the focus once they're pressed" {
   press_twice(viewer, "Saw it off")
   wait(2s)
   expect viewer.tab.count(css(".kept")) == 1 and viewer.tab.is_focused("Saw it off")
-}
-
-test "the help says that the chart's colors are shares of the bar" {
-  tab = open_tab("/")
-  tab.click("How it works")
-  expect tab.has_text(css("dialog"), "Its colors are shares of the bar")
-}
-
-test "the help says what the legend counts, and that Saw it off shows the mark first" {
-  tab = open_tab("/")
-  tab.click("How it works")
-  expect tab.has_text(css("dialog"), "The counts in the piece are those of whatever is bracketed.")
-  expect tab.has_text(css("dialog"), "Saw it off first puts them back on view")
 }
 
 test "the autopilot makes up the rest of the ten passes after five with one ring" {

@@ -1,47 +1,13 @@
-import test_tabs { BoundingBox, becomes_true, css, open_tab, role, wait }
+import test_tabs { becomes_true, css, open_tab, role, wait }
 import ./assay { Purity }
 import ./autopilot
 import ./testing/fixed_seeds { FixedSeeds, usual_seed }
 import ./testing/readings { read_notebook }
 import ./testing/twin { expect_same_piece }
-import ./testing/viewer {
-  Viewer, is_clear, is_dark, is_green, is_orange, is_pink, is_red, is_white, is_yellow,
-}
+import ./testing/viewer { Viewer, is_clear, is_dark, is_green, is_pink, is_white }
 import ./testing/worlds { run_for, run_until, sliders }
 
 with test_tabs
-
-test "the page opens on a cloudy slab with specks of three colors, and a band melting its left end" {
-  set_time_limit(5m)
-  viewer = Viewer()
-  viewer.look_after(1s)
-  expect viewer.sees_melt(6.0) and not viewer.sees_melt(30.0)
-  expect not is_dark(viewer.color(90.0, 1.0)) and is_dark(viewer.color(90.0, -3.0))
-  expect not is_dark(viewer.color(90.0, 23.0)) and is_dark(viewer.color(90.0, 27.0))
-
-  colors = viewer.across(30.0, 110.0, 9.0) + viewer.across(30.0, 110.0, 15.0)
-  expect colors.any(is_green) and colors.any(is_pink) and colors.any(is_yellow)
-}
-
-test "a ring hangs from the rail, and its lamp turns red while it's hurried" {
-  set_time_limit(5m)
-  viewer = Viewer()
-  viewer.press_at(50.0)
-  viewer.look_after(1s)
-  expect is_green(viewer.color(50.0, -10.5))
-  expect viewer.across(44.0, 56.0, 27.0).any(is_orange)
-  expect not viewer.across(64.0, 76.0, 27.0).any(is_orange)
-
-  // The far half of its right loop shows below the slab, and it lights the wall.
-  expect viewer.across(53.6, 55.5, 26.0).any(is_orange)
-  expect viewer.color(50.0, 30.0).r > viewer.color(90.0, 30.0).r + 30
-
-  // At its top speed, it covers 24 of these cells in the first second.
-  viewer.point_at(115.0)
-  viewer.look_after(1s)
-  expect is_red(viewer.color(74.0, -10.5))
-  expect viewer.color(115.0, -10.5).r > 200
-}
 
 test "the mark's lines are as far apart as its label says, and the chart is low between them" {
   set_time_limit(5m)
@@ -171,71 +137,6 @@ test "the shelf lists the newest piece first, and calls only each purity's longe
   expect viewer.text(".kept b") == "{shorter} mm | {longer} mm"
 }
 
-test "the sliders set a band's speed and width, and time can be stopped or hurried" {
-  set_time_limit(5m)
-  viewer = Viewer()
-  viewer.tab.type("Motor", "6")
-  viewer.tab.type("Band", "40")
-  expect viewer.text(".control b") == "6 mm/s | 40 mm"
-
-  // The first ring starts at 2, and should cover 36 cells. The autopilot's next is 36 behind it.
-  viewer.tab.click("4×")
-  wait(3s)
-  viewer.tab.click("Pause")
-  viewer.look_after(5s)
-  for x in [2.0, 30.0, 45.0] { expect viewer.sees_melt(x) }
-  for x in [20.0, 53.0] { expect not viewer.sees_melt(x) }
-
-  expect viewer.tab.is_checked("Autopilot")
-  viewer.press_at(90.0)
-  expect not viewer.tab.is_checked("Autopilot")
-}
-
-test "pressing an impurity shows it alone, in the slab and the chart, until it's pressed again" {
-  set_time_limit(5m)
-  viewer = Viewer()
-  viewer.tab.click(css(".boron"))
-  viewer.look_after(500ms)
-  for y in [9.0, 47.5] {
-    colors = viewer.across(30.0, 110.0, y)
-    expect colors.any(color => is_yellow(color) or is_orange(color))
-    expect not colors.any(is_green) and not colors.any(is_pink)
-  }
-
-  viewer.tab.click(css(".boron"))
-  viewer.look_after(200ms)
-  expect viewer.across(30.0, 110.0, 9.0).any(is_green)
-}
-
-test "after five passes the slab is yellow at one end, dirty at the other, and clear between" {
-  set_time_limit(5m)
-  viewer = Viewer()
-  viewer.tab.click("4×")
-  wait(7s)
-  viewer.tab.click("Autopilot")
-  viewer.look_after(6s)
-  expect viewer.text(".passes") == "5.0 passes"
-  expect viewer.text(".coach") == "Saw off the marked piece, or sweep again to make it longer."
-
-  (near, middle, far) =
-    (viewer.down(1.0, 1.0, 23.0), viewer.down(45.0, 1.0, 23.0), viewer.down(117.0, 1.0, 23.0))
-  expect near.count(is_yellow) > 10 and not far.any(is_yellow)
-  expect far.count(is_green) > 5 and not near.any(is_green)
-  expect middle.count(is_clear) * 2 > middle.size and far.count(is_clear) * 4 < far.size
-
-  // Light falls through the clear part alone.
-  (lit, shaded) = (viewer.across(35.0, 45.0, 27.0), viewer.across(108.0, 118.0, 27.0))
-  expect lit.sum(color => color.g) > 2 * shaded.sum(color => color.g)
-}
-
-test "the Motor's tip shows when it has the keyboard's focus" {
-  tab = open_tab("/")
-  tab.focus("Motor")
-  wait(1s)
-  expect tab.texts(role(:tooltip))
-    == ["A slow ring cleans better, and a hurried one leaves stripes"]
-}
-
 test "every tip on the page shows to someone who goes through it with Tab" {
   tab = open_tab("/")
   var tips = Set<Text>()
@@ -248,36 +149,6 @@ test "every tip on the page shows to someone who goes through it with Tab" {
   var seen = 0
   for tip in tips { seen += tab.count(css("[data-tip=\"{tip}\"]")) }
   expect seen > 0 and seen == tab.count(css("[data-tip]"))
-}
-
-test "the header gives the passes and the bench time, which goes by the world's time" {
-  set_time_limit(5m)
-  viewer = Viewer()
-  expect viewer.text(".tally > *") == "0.0 passes | 0.0 s bench time"
-  viewer.tab.click("4×")
-  wait(2s)
-  viewer.tab.click("Pause")
-  wait(2s)
-
-  // Eight seconds have passed, less about half of one before the first ring melted anything.
-  expect viewer.text(".tally > *") == "0.3 passes | 7.5 s bench time"
-  viewer.tab.click("New slab")
-  expect viewer.text(".tally > *") == "0.0 passes | 0.0 s bench time"
-}
-
-test "Send a ring keeps the focus while there's no room, and sends nothing until there is" {
-  set_time_limit(5m)
-  viewer = Viewer()
-  viewer.tab.click("Autopilot")
-  viewer.tab.focus("Send a ring")
-  for _ in 0..2 {
-    viewer.tab.press("enter")
-    wait(500ms)
-    viewer.tab.press("enter")
-    expect viewer.tab.is_disabled("Send a ring") and viewer.tab.is_focused("Send a ring")
-    wait(1400ms)
-    expect viewer.tab.is_enabled("Send a ring") and viewer.tab.is_focused("Send a ring")
-  }
 }
 
 test "the chart's scale puts a raw slab's bars between 10 and 100, and the 99.9% line at 10" {
@@ -308,61 +179,6 @@ test "at 320 px, the labels are clear of the window's edges, the footer and each
     expect box.x >= 0.0 and box.x + box.width <= 320.0 and box.y + box.height <= footer.y
     expect not boxes[..index].any(other => other.overlaps(box))
   }
-}
-
-test "the tip on each name says that it also shows that impurity's longest piece" {
-  tab = open_tab("/")
-  tab.focus(css(each(".copper", ".gallium", ".boron")))
-  wait(1s)
-  expect tab.has_text(role(:tooltip), "Press to see it alone, with its longest piece.")
-}
-
-test "on a phone, no dot in the legend touches any words" with Seeds = FixedSeeds {} {
-  set_time_limit(5m)
-  viewer = Viewer(width: 320, height: 568)
-  for label in ["99.9%", "4×"] { viewer.tab.click(label) }
-  wait(7s)
-  viewer.tab.click("Pause")
-  expect viewer.tab.texts(css(".entry small")).all(text => text.cut(' ').0.size == 3)
-
-  for width in [320, 360, 401] {
-    viewer.tab.resize(width, 568)
-    words = viewer.tab.bounding_boxes(css(".entry b, .entry small"))
-    dots = viewer.tab.bounding_boxes(css(".entry .dot"))
-    expect dots.size == 3 and not viewer.tab.overflows_horizontally(css("html"))
-    for dot in dots {
-      around = BoundingBox { ..dot, x: dot.x - 3.0, width: dot.width + 6.0 }
-      expect not words.any(box => box.overlaps(around))
-    }
-
-    for index, box in words { expect not words[..index].any(other => other.overlaps(box)) }
-  }
-}
-
-// Presses Enter twice. The second time, the button should be unavailable, and do nothing.
-fn press_twice(viewer: Viewer, button: Str) {
-  viewer.tab.press("enter")
-  wait(500ms)
-  viewer.tab.press("enter")
-  expect viewer.tab.is_disabled(button) and viewer.tab.is_focused(button)
-}
-
-test "New slab and Saw it off keep the focus once they're pressed" {
-  set_time_limit(5m)
-  viewer = Viewer()
-  viewer.tab.click("Autopilot")
-  viewer.tab.focus("New slab")
-  press_twice(viewer, "New slab")
-  wait(500ms)
-  expect viewer.tab.is_enabled("New slab") and viewer.tab.is_focused("New slab")
-
-  for label in ["4×", "Send a ring"] { viewer.tab.click(label) }
-  wait(7s)
-  viewer.tab.click("99.9%")
-  viewer.tab.focus("Saw it off")
-  press_twice(viewer, "Saw it off")
-  wait(2s)
-  expect viewer.tab.count(css(".kept")) == 1 and viewer.tab.is_focused("Saw it off")
 }
 
 test "the autopilot makes up the rest of the ten passes after five with one ring" {

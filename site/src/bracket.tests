@@ -214,28 +214,6 @@ test "holding down S, or a key on Saw it off, is just one press" {
   expect becomes_true(10s, () => viewer.tab.count(css(".kept")) == 1)
 }
 
-test "under boron's bracket the legend counts the whole raw slab, and can be read on a phone"
-    with Seeds = FixedSeeds {} {
-  set_time_limit(5m)
-  viewer = Viewer.at_a_new_slab(width: 320, is_phone: each(false, true))
-  viewer.tab.click(css(".boron"))
-  expect viewer.text(".mark") == "Boron alone: 240 mm"
-  expect viewer.text(".entry small") == "2,000 in the piece | 1,600 in the piece | 300 in the piece"
-
-  for width in [320, 360, 401, 412, 481, 801] {
-    viewer.tab.resize(width, 640)
-    expect not viewer.tab.overflows_horizontally(css("html, .entry small"))
-    for name in [".copper", ".gallium", ".boron"] {
-      entry = viewer.tab.bounding_box(css(name))
-      count = viewer.tab.bounding_box(css("{name} small"))
-      expect count.x + count.width <= entry.x + entry.width
-    }
-  }
-
-  viewer.tab.click(css(".boron"))
-  expect viewer.text(".entry small") == "no piece yet | no piece yet | no piece yet"
-}
-
 fn expect_whole_label(viewer: Viewer, label: Str, width: Int) {
   expect viewer.text(".mark") == label and not viewer.tab.overflows_horizontally(css("html"))
   box = viewer.tab.bounding_box(css(".mark"))

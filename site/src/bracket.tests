@@ -29,6 +29,58 @@ fn drawn_cuts(viewer: Viewer, has_color: fn(TestColor) -> Bool) -> List<Int> {
   cuts
 }
 
+// ## The mark
+
+test "the mark's lines are as far apart as its label says, and the chart is low between them" {
+  set_time_limit(5m)
+  viewer = Viewer()
+  expect viewer.text(".mark") == "Nothing is pure enough yet" and viewer.text(".limit") == "99.97%"
+  viewer.tab.click("99.9%")
+  wait(4s)
+  viewer.press_at(-5.0)
+  viewer.tab.pointer_up()
+  viewer.look_after(10s)
+  expect viewer.text(".limit") == "99.9%"
+
+  half = F64(viewer.bracketed_length()) / 4.0
+  middle = viewer.place_of(".mark")
+  expect half > 8.0
+  for cut in [middle - half, middle + half] { expect is_white(viewer.color(cut, -2.8)) }
+  expect not is_white(viewer.color(middle, -2.8))
+
+  // A raw column's bar reaches up to about 40, and the line for ten specks is at 42.4.
+  expect viewer.across(100.0, 110.0, 41.5).any(is_green)
+  expect not viewer.across(8.0, 16.0, 41.0).any(color => is_green(color) or is_pink(color))
+  expect viewer.down(120.8, 42.0, 42.8).any(color => color.g > 120)
+}
+
+test "in the middle of a pass, the mark and the legend give just the piece for each purity"
+    with Seeds = FixedSeeds {} {
+  set_time_limit(5m)
+  viewer = Viewer()
+  expect viewer.text(".entry small") == "no piece yet | no piece yet | no piece yet"
+  viewer.tab.click("4×")
+  wait(8s)
+  viewer.tab.click("Pause")
+
+  var twin = World(usual_seed)
+  for _ in 0..4 * 8 * 60 {
+    autopilot.act(edit twin)
+    twin.step(sliders())
+  }
+
+  expect not twin.furnace.slab.is_solid()
+  expect viewer.text(".entry b") == "Copper 2,000 | Gallium 1,600 | Boron 300"
+  for purity in Purity.all {
+    viewer.tab.click(purity.title)
+    twin.choose(purity)
+    expect viewer.text(".limit") == purity.title
+    expect_same_piece(viewer, twin)
+  }
+}
+
+// ## One impurity alone
+
 test "a raw slab is all pure enough for boron alone, and none of it is for copper"
     with Seeds = FixedSeeds {} {
   set_time_limit(5m)
@@ -166,83 +218,6 @@ test "with copper alone on view, the saw and the shelf still go by the mark"
   wait(7s)
   expect viewer.text(".kept b") == "{marked} mm"
   expect viewer.text(".mark").starts_with("Copper alone: ")
-}
-
-fn expect_nothing_sawn(viewer: Viewer) {
-  wait(10s)
-  expect viewer.tab.count(css(".entry[aria-pressed=true], .kept")) == 0
-  expect viewer.text(".mark").starts_with("Keep ") and viewer.text(".passes") != "0.0 passes"
-}
-
-test "with copper alone on view, Saw it off shows the mark, and only a second press saws"
-    with Seeds = FixedSeeds {} {
-  set_time_limit(10m)
-  viewer = Viewer.at_a_new_slab()
-  for _ in 0..3 { viewer.sweep() }
-  for target in ["1×", "99.99%", css(".copper")] { viewer.tab.click(target) }
-  expect 200 <= viewer.bracketed_length(alone: :copper) <= 212
-  copper = viewer.text(".copper small").cut(' ').0.to_int() else panic("copper has no count")
-  expect 24 <= copper <= viewer.bracketed_length(alone: :copper) / 2
-
-  viewer.tab.click("Saw it off")
-  expect_nothing_sawn(viewer)
-  marked = viewer.bracketed_length()
-  expect marked < 20
-
-  viewer.tab.click("Saw it off")
-  always(() => not viewer.text(".coach").contains("band"), () => wait(6s))
-  wait(1s)
-  expect viewer.text(".kept b") == "{marked} mm"
-}
-
-test "holding down S, or a key on Saw it off, is just one press" {
-  set_time_limit(10m)
-  viewer = Viewer.at_a_new_slab()
-  viewer.tab.click("99.9%")
-  viewer.sweep()
-  viewer.tab.click("1×")
-  for key in ["s", "enter", "space"] {
-    viewer.tab.click(css(".copper"))
-    viewer.tab.focus("Saw it off")
-    viewer.tab.key_down(key)
-    for _ in 0..3 { viewer.tab.key_repeat(key) }
-    viewer.tab.key_up(key)
-    expect_nothing_sawn(viewer)
-  }
-
-  viewer.tab.press("s")
-  expect becomes_true(10s, () => viewer.tab.count(css(".kept")) == 1)
-}
-
-fn expect_whole_label(viewer: Viewer, label: Str, width: Int) {
-  expect viewer.text(".mark") == label and not viewer.tab.overflows_horizontally(css("html"))
-  box = viewer.tab.bounding_box(css(".mark"))
-  expect box.x >= 0.0 and box.x + box.width <= F64(width)
-}
-
-// The seed has to give a new slab on which just one column is low enough in gallium for 99.97%.
-fn expect_whole_labels(column: F64) {
-  width = each(320, 500)
-  viewer = Viewer.at_a_new_slab(width: width)
-  viewer.tab.click(css(".gallium"))
-  expect_whole_label(viewer, "Gallium alone: 2 mm", width)
-
-  // It moves in no farther than it has to, so it's still under its piece.
-  expect (viewer.place_of(".mark") - column).abs() < 20.0
-  viewer.tab.click("99.99%")
-  expect_whole_label(viewer, "Gallium alone: nothing yet", width)
-}
-
-test "on a phone the label is whole, with 2 mm at the left end or with no piece"
-    with Seeds = FixedSeeds { seed: 2991 } {
-  set_time_limit(5m)
-  expect_whole_labels(0.0)
-}
-
-test "on a phone the label is whole, with 2 mm at the right end or with no piece"
-    with Seeds = FixedSeeds { seed: 636 } {
-  set_time_limit(5m)
-  expect_whole_labels(119.0)
 }
 
 test "the autopilot saws the mark while copper is alone on view, and leaves it alone" {

@@ -1,6 +1,6 @@
 // Helpers for the tests that look at the page. Places are in cells from the slab's top left corner,
 // and are worked out here without the page's own layout.
-import test_tabs { BrowserTab, TestColor, css, open_blank_tab, wait }
+import test_tabs { BrowserTab, TestColor, becomes_true, css, open_blank_tab, wait }
 import ../impurity { Kind }
 
 pub type Viewer { pub tab: BrowserTab, left: F64, top: F64, scale: F64 }
@@ -48,6 +48,19 @@ pub fn Viewer.send_ring(self, motor: Int = 12, band: Int = 24) {
 
 // The rail is 288 mm long.
 pub fn wait_for_a_ring(motor: Int) { wait(288s / motor / 4 + 500ms) }
+
+// Lets a slab have this many rings, saws it by the key, and gives the length that was cut.
+pub fn Viewer.send_rings_and_saw(self, rings: Int) -> Int {
+  expect becomes_true(30s, () => @tab.is_enabled("Send a ring"))
+  for _ in 0..rings {
+    @tab.press("r")
+    wait(2s)
+  }
+
+  @tab.press("s")
+  expect becomes_true(30s, () => @tab.is_disabled("New slab"))
+  @bracketed_length()
+}
 
 // Drawing is slow in a test, so this draws only the last frame of that time.
 pub fn Viewer.look_after(self, time: Duration) {

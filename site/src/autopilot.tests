@@ -1,5 +1,8 @@
 import random
+import test_tabs { becomes_true, css, wait }
 import ./rail { Settings }
+import ./testing/readings { read_notebook }
+import ./testing/viewer { Viewer }
 import ./testing/worlds { run_for, run_until, sliders, world_at_a_new_slab }
 
 // Lets the autopilot work until it starts on its second slab.
@@ -11,6 +14,20 @@ fn after_one_slab(edit world: World, motor: Int) {
   }
 
   panic("the first slab took over two minutes")
+}
+
+// Lets the autopilot work until it's ready to saw the slab or throw it away.
+fn rings_sent(edit world: World, settings: Settings = sliders()) -> Int {
+  before = world.rail.started
+  while not (world.is_still() and world.furnace.passes() >= 10) {
+    act(edit world)
+    world.step(settings)
+  }
+
+  var next = copy world
+  act(edit next)
+  expect next.phase != :refining
+  world.rail.started - before
 }
 
 test "left alone, it sweeps ten times and keeps over half of the slab" {
@@ -115,16 +132,53 @@ test "however a person's passes were made, it sends just the rings needed to rea
   expect world.furnace.passes() == max(mine, 10)
 }
 
-// Lets the autopilot work until it's ready to saw the slab or throw it away.
-fn rings_sent(edit world: World, settings: Settings = sliders()) -> Int {
-  before = world.rail.started
-  while not (world.is_still() and world.furnace.passes() >= 10) {
-    act(edit world)
-    world.step(settings)
+// ## On the page
+
+test "the autopilot writes one reading by the time that it saws, with its piece's length"
+    with test_tabs {
+  set_time_limit(10m)
+  viewer = Viewer.at_a_new_slab()
+  viewer.tab.click("Autopilot")
+  wait(20s)
+  expect becomes_true(5s, () => viewer.text(".kept b") != "")
+  [row] = read_notebook(viewer.tab) else panic("there should be one reading")
+  expect row.slab == "Slab 1" and row.passes == "10.0" and row.bench_time == "76.7 s"
+  expect row.length(:fine) == viewer.text(".kept b")
+  expect row.run_by == "Autopilot" and row.k == "No k: more than one ring swept the slab"
+
+  viewer.tab.reload()
+  wait(100ms)
+  expect read_notebook(viewer.tab) == [row]
+  expect viewer.tab.is_visible("The pieces that you keep go on this shelf")
+}
+
+test "the autopilot makes up the rest of the ten passes after five with one ring" with test_tabs {
+  set_time_limit(10m)
+  viewer = Viewer.at_a_new_slab()
+  viewer.press_at(-10.0)
+  for x in [130.0, -10.0, 130.0, -10.0, 130.0] {
+    viewer.point_at(x)
+    wait(2s)
   }
 
-  var next = copy world
-  act(edit next)
-  expect next.phase != :refining
-  world.rail.started - before
+  expect viewer.text(".passes") == "5.0 passes"
+  viewer.tab.pointer_up()
+  viewer.tab.click("Autopilot")
+  wait(12s)
+  expect becomes_true(5s, () => viewer.text(".kept div") == "99.97% in 10 passes")
+  expect read_notebook(viewer.tab)[0].passes == "10.0"
+}
+
+test "the autopilot saws the mark while copper is alone on view, and leaves it alone"
+    with test_tabs {
+  set_time_limit(10m)
+  viewer = Viewer.at_a_new_slab()
+  for target in [css(".copper"), "Autopilot"] { viewer.tab.click(target) }
+  wait(20s)
+  expect becomes_true(5s, () => viewer.text(".kept b") != "")
+  [reading] = read_notebook(viewer.tab) else panic("there should be one reading")
+  expect reading.passes == "10.0" and reading.bench_time == "76.7 s"
+  expect reading.length(:fine) == viewer.text(".kept b")
+  wait(500ms)
+  expect viewer.text(".mark").starts_with("Copper alone: ")
 }

@@ -3,7 +3,6 @@ import ./assay { Purity }
 import ./autopilot
 import ./seeds { Seeds }
 import ./testing/fixed_seeds { FixedSeeds, usual_seed }
-import ./testing/readings { read_notebook }
 import ./testing/twin { expect_same_piece, expect_same_piece_alone }
 import ./testing/viewer { Viewer, is_green, is_pink, is_white, is_yellow }
 import ./testing/worlds { sliders }
@@ -217,18 +216,5 @@ test "with copper alone on view, the saw and the shelf still go by the mark"
 
   wait(7s)
   expect viewer.text(".kept b") == "{marked} mm"
-  expect viewer.text(".mark").starts_with("Copper alone: ")
-}
-
-test "the autopilot saws the mark while copper is alone on view, and leaves it alone" {
-  set_time_limit(10m)
-  viewer = Viewer.at_a_new_slab()
-  for target in [css(".copper"), "Autopilot"] { viewer.tab.click(target) }
-  wait(20s)
-  expect becomes_true(5s, () => viewer.text(".kept b") != "")
-  [reading] = read_notebook(viewer.tab) else panic("there should be one reading")
-  expect reading.passes == "10.0" and reading.bench_time == "76.7 s"
-  expect reading.length(:fine) == viewer.text(".kept b")
-  wait(500ms)
   expect viewer.text(".mark").starts_with("Copper alone: ")
 }

@@ -1,7 +1,7 @@
 // The far half is given the same count throughout, which the fit should ignore.
 fn starting_with(counts: [u16], rest: u16 = 300) -> Slices { counts + [rest; 6] }
 
-test "the ticket's copper gives a k of 0.06" {
+test "the copper that a calm pass left gives a k of 0.06" {
   expect concentration(19, :copper).to_fixed(3) == "0.114"
   expect best_fit(starting_with([19, 22, 24, 34, 47, 43], rest: each(0, 300)), :copper, 24) == 0.06
   expect curve(0.06, 24, 110.0).to_fixed(3) == "0.286"

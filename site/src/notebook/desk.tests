@@ -1,8 +1,8 @@
-// Two tabs that share a browser whose storage fills up.
+// Saving the notebook, in tabs that share a browser whose storage may fill up.
 import random
-import test_tabs { css }
+import test_tabs { css, open_tab }
 import ../testing/readings { read_notebook }
-import ../testing/viewer { Viewer }
+import ../testing/viewer { Viewer, wait_for_a_ring }
 
 with test_tabs
 
@@ -25,6 +25,42 @@ fn Viewer.slabs_and_motors(self) -> List<Text> {
 
 fn Viewer.clear(self) {
   for label in ["Notebook", "Clear", "Clear it", "Close"] { @tab.click(label) }
+}
+
+fn Viewer.slabs_and_passes(self) -> List<Text> {
+  read_notebook(@tab).map(row => "{row.slab}: {row.passes}")
+}
+
+test "a notebook that can't be read is owned up to" {
+  tab = open_tab("/")
+  tab.store(:local, "notebook", "[1, 2")
+  tab.click("Notebook")
+  expect tab.texts(css(".notebook .alert"))
+    == ["The notebook that this browser kept can't be read."]
+}
+
+test "two tabs that sweep at once share the notebook, and their slabs get different numbers" {
+  set_time_limit(10m)
+  (one, other) = (Viewer.at_a_new_slab(), Viewer.at_a_new_slab())
+  for _ in 0..2 {
+    for viewer in [one, other] { viewer.send_ring(motor: 28) }
+    wait_for_a_ring(motor: 28)
+  }
+
+  expect one.slabs_and_passes() == other.slabs_and_passes()
+  expect one.slabs_and_passes().sorted()
+    == ["Slab 1: 1.0", "Slab 1: 2.0", "Slab 2: 1.0", "Slab 2: 2.0"]
+}
+
+test "with no room to save, the notebook says so, and the readings can still be read" {
+  set_time_limit(10m)
+  viewer = Viewer.at_a_new_slab()
+  viewer.tab.set_storage_full(true)
+  for _ in 0..2 { viewer.sweep(motor: 28) }
+  expect viewer.slabs_and_passes() == ["Slab 1: 2.0", "Slab 1: 1.0"]
+  viewer.tab.click("Notebook")
+  expect viewer.text(".notebook .alert")
+    == "This browser won't save the notebook. Download it to keep it."
 }
 
 test "once there's room, a tab saves all its readings, and loses none of another tab's" {

@@ -1,10 +1,10 @@
 import json
-import test_tabs { BrowserTab, becomes_true, css, open_blank_tab, open_tab, wait }
+import test_tabs { BrowserTab, css, open_blank_tab, open_tab, wait }
 import ../assay { Purity }
 import ../seeds { Seeds }
 import ../testing/fixed_seeds { FixedSeeds }
 import ../testing/readings { read_notebook }
-import ../testing/viewer { Viewer, wait_for_a_ring }
+import ../testing/viewer { Viewer }
 import ./notebook { Notebook }
 import ./samples { by_hand, first_pass }
 
@@ -33,14 +33,6 @@ test "an empty notebook says how to measure k" {
   tab.click("Notebook")
   expect tab.has_text(css(".how-to"), "To measure k, turn the autopilot off and press New slab.")
   expect tab.count(css(".notebook .alert")) == 0
-}
-
-test "a notebook that can't be read is owned up to" {
-  tab = open_tab("/")
-  tab.store(:local, "notebook", "[1, 2")
-  tab.click("Notebook")
-  expect tab.texts(css(".notebook .alert"))
-    == ["The notebook that this browser kept can't be read."]
 }
 
 test "the notebook lists each reading's figures, newest first" {
@@ -127,23 +119,6 @@ test "a ring that's held in the middle for a second reads half a pass, by hand" 
   [held] = read_notebook(viewer.tab) else panic("there should be one reading")
   expect viewer.text(".passes") == "0.5 passes" and held.passes == "0.5"
   expect held.motor == "by hand" and held.band == "24 mm" and held.k == "No k: a ring was held"
-}
-
-test "the autopilot writes one reading by the time that it saws, with its piece's length" {
-  set_time_limit(10m)
-  viewer = Viewer.at_a_new_slab()
-  viewer.tab.click("Autopilot")
-  wait(20s)
-  expect becomes_true(5s, () => viewer.text(".kept b") != "")
-  [row] = read_notebook(viewer.tab) else panic("there should be one reading")
-  expect row.slab == "Slab 1" and row.passes == "10.0" and row.bench_time == "76.7 s"
-  expect row.length(:fine) == viewer.text(".kept b")
-  expect row.run_by == "Autopilot" and row.k == "No k: more than one ring swept the slab"
-
-  viewer.tab.reload()
-  wait(100ms)
-  expect read_notebook(viewer.tab) == [row]
-  expect viewer.tab.is_visible("The pieces that you keep go on this shelf")
 }
 
 fn key_of(tab: BrowserTab) -> List<Text> { tab.texts(css(".key b, .key span")) }
@@ -322,34 +297,6 @@ test "a full notebook fits a phone, and the keyboard reaches its oldest reading"
 
   tab.press("space")
   expect key_of(tab)[0].starts_with("Slab 1,")
-}
-
-fn slabs_and_passes(viewer: Viewer) -> List<Text> {
-  read_notebook(viewer.tab).map(row => "{row.slab}: {row.passes}")
-}
-
-test "two tabs that sweep at once share the notebook, and their slabs get different numbers" {
-  set_time_limit(10m)
-  (one, other) = (Viewer.at_a_new_slab(), Viewer.at_a_new_slab())
-  for _ in 0..2 {
-    for viewer in [one, other] { viewer.send_ring(motor: 28) }
-    wait_for_a_ring(motor: 28)
-  }
-
-  expect slabs_and_passes(one) == slabs_and_passes(other)
-  expect slabs_and_passes(one).sorted()
-    == ["Slab 1: 1.0", "Slab 1: 2.0", "Slab 2: 1.0", "Slab 2: 2.0"]
-}
-
-test "with no room to save, the notebook says so, and the readings can still be read" {
-  set_time_limit(10m)
-  viewer = Viewer.at_a_new_slab()
-  viewer.tab.set_storage_full(true)
-  for _ in 0..2 { viewer.sweep(motor: 28) }
-  expect slabs_and_passes(viewer) == ["Slab 1: 2.0", "Slab 1: 1.0"]
-  viewer.tab.click("Notebook")
-  expect viewer.text(".notebook .alert")
-    == "This browser won't save the notebook. Download it to keep it."
 }
 
 test "the bench's keys stay off when the notebook's focused row goes, or its plot is pressed" {

@@ -2,7 +2,7 @@
 import json
 import ../reading { Reading }
 
-// The first six slices are those of the ticket's third case.
+// The first six slices of copper and gallium are the ones that textbook.tests fits a k to.
 const first_pass_json = """
   \{"is_first":true,"passes":1.0,"bench_time":22.1,
   "motor":\{"steady":12},"is_by_hand":false,"band":\{"steady":24},

@@ -1,3 +1,5 @@
+import test_tabs { becomes_true }
+import ./testing/viewer { Viewer }
 import ./testing/worlds { run_for, run_until, sliders }
 
 fn advice_after_pulling_to(x: F32) -> Text {
@@ -42,5 +44,27 @@ test "all through the saw's wait, the coach speaks of a band just while there's 
     has_band = not world.rail.rings.is_empty() or world.furnace.slab.molten.has(true)
     expect advice(world).contains("band") == has_band
     world.step(settings)
+  }
+}
+
+test "the coach has a new lesson every two passes, and then says that the saw is getting ready"
+    with test_tabs {
+  set_time_limit(10m)
+  viewer = Viewer.at_a_new_slab()
+  viewer.tab.click("Autopilot")
+  for (passes, opening) in [
+    ("0.0", "Press on the slab"),
+    ("1.0", "As the band refreezes"),
+    ("3.0", "Boron prefers the solid"),
+    ("5.0", "A crowded melt"),
+    ("7.0", "The clearest crystal"),
+    ("9.0", "Each pass now gains less"),
+    ("10.0", "Saw off the marked piece"),
+    ("10.0", "The saw is getting ready."),
+    ("10.0", "That's the longest piece"),
+  ] {
+    line = viewer.text(".coach")
+    expect line.starts_with(opening) and viewer.text(".passes") == "{passes} passes"
+    expect becomes_true(10s, () => viewer.text(".coach") != line)
   }
 }

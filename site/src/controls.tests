@@ -25,6 +25,15 @@ test "setting the Motor to 18 gives 18 mm/s" {
   expect tab.texts(css(".control b")) == ["18 mm/s", "24 mm"]
 }
 
+test "the Motor's figure is a danger above 18 mm/s, and the Band's never is" {
+  tab = open_tab("/")
+  tab.type("Band", "40")
+  tab.type("Motor", "18")
+  expect tab.texts(css(".control .danger")) == []
+  tab.type("Motor", "20")
+  expect tab.texts(css(".control .danger")) == ["20 mm/s"]
+}
+
 test "at every step of every slider, its number and its spoken value are the ones on view" {
   tab = open_tab("/")
   expect tab.count(css("input[type=range]")) == 2

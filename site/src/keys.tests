@@ -26,6 +26,13 @@ test "the keys work the bench, and the help lists them" {
   expect not tab.is_visible("Saw off the marked piece")
 }
 
+test "? opens the help" {
+  tab = open_tab("/")
+  expect tab.count(css("dialog h2")) == 0
+  tab.press("?")
+  expect tab.texts(css("dialog h2")) == ["Zone refining"]
+}
+
 test "time stays stopped while P is held down" {
   tab = open_tab("/")
   tab.key_down("p")

@@ -28,6 +28,15 @@ test "the mouse takes a ring above the rail and far past an end, where a finger 
   expect not viewer.tab.is_checked("Autopilot")
 }
 
+test "a right click takes no ring, and leaves the autopilot on" {
+  set_time_limit(5m)
+  viewer = Viewer()
+  viewer.point_at(80.0)
+  viewer.tab.right_click(css("canvas"))
+  viewer.look_after(1s)
+  expect viewer.tab.is_checked("Autopilot") and not viewer.sees_melt(83.0)
+}
+
 // ## Several fingers
 
 test "a ring stays with the finger that holds it, whatever another one does" {

@@ -1,4 +1,5 @@
 import test_tabs { becomes_true, css, wait }
+import ./assay { Purity }
 import ./seeds { Seeds }
 import ./testing/fixed_seeds { FixedSeeds, usual_seed }
 import ./testing/twin { expect_same_piece }
@@ -102,4 +103,35 @@ test "holding down S, or a key on Saw it off, is just one press" {
 
   viewer.tab.press("s")
   expect becomes_true(10s, () => viewer.tab.count(css(".kept")) == 1)
+}
+
+fn bench_seconds_in(viewer: Viewer, real_time: Duration) -> F64 {
+  before = bench_seconds(viewer)
+  wait(real_time)
+  bench_seconds(viewer) - before
+}
+
+fn bench_seconds(viewer: Viewer) -> F64 {
+  viewer.text(".bench-time").cut(' ').0.to_float() else panic("there's no bench time")
+}
+
+test "1× runs at 4× while the saw waits for a ring, and no purity can be chosen while it cuts" {
+  set_time_limit(5m)
+  viewer = Viewer.at_a_new_slab()
+  tab = viewer.tab
+  tab.click("99.9%")
+  viewer.sweep()
+  for label in ["1×", "Send a ring"] { tab.click(label) }
+  wait(2s)
+  tab.click("Saw it off")
+  expect bench_seconds_in(viewer, 2s).is_near(8.0, 0.2)
+  expect tab.attribute("1×", "aria-pressed") == "true"
+  tab.click("Pause")
+  expect bench_seconds_in(viewer, 1s) == 0.0
+
+  tab.click("1×")
+  expect becomes_true(10s, () => viewer.text(".coach").starts_with("That's the longest piece"))
+  expect Purity.all.all(purity => tab.is_disabled(purity.title))
+  expect becomes_true(10s, () => tab.count(css(".kept")) == 1)
+  expect Purity.all.all(purity => tab.is_enabled(purity.title))
 }

@@ -1,4 +1,4 @@
-import test_tabs { wait }
+import test_tabs { css, wait }
 import ./testing/viewer { Viewer }
 
 test "the shelf shows the last five pieces, and remembers each purity's longest" {
@@ -27,4 +27,22 @@ test "the shelf lists the newest piece first, and calls only each purity's longe
   viewer.tab.click("New slab")
   wait(1s)
   expect viewer.text(".kept b") == "{shorter} mm | {longer} mm"
+}
+
+test "once the best piece has left the shelf no other is called best, and a reload empties it"
+    with test_tabs {
+  set_time_limit(15m)
+  viewer = Viewer.at_a_new_slab()
+  viewer.tab.click("99.9%")
+  for slab, passes in [3, 1, 1, 1, 1, 1] {
+    for _ in 0..passes { viewer.sweep() }
+    viewer.tab.click("Saw it off")
+    wait(2500ms)
+    expect viewer.tab.count(css(".kept")) == min(slab + 1, 5)
+    expect viewer.text(".kept:has(em) div") == if slab < 5 { "99.9% in 3 passes" } else { "" }
+  }
+
+  viewer.tab.reload()
+  wait(100ms)
+  expect viewer.tab.is_visible("The pieces that you keep go on this shelf")
 }

@@ -3,6 +3,7 @@ import random
 import test_tabs { css, open_tab }
 import ../testing/readings { read_notebook }
 import ../testing/viewer { Viewer, wait_for_a_ring }
+import ./samples { first_pass }
 
 with test_tabs
 
@@ -37,6 +38,32 @@ test "a notebook that can't be read is owned up to" {
   tab.click("Notebook")
   expect tab.texts(css(".notebook .alert"))
     == ["The notebook that this browser kept can't be read."]
+}
+
+test "the next reading replaces a notebook that can't be read, and the numbers start again" {
+  set_time_limit(10m)
+  viewer = Viewer.at_a_new_slab()
+  for _ in 0..2 { viewer.use_up_a_slab(12) }
+  expect viewer.slabs_and_passes() == ["Slab 2: 1.0", "Slab 1: 1.0"]
+  viewer.tab.store(:local, "notebook", "[1, 2")
+  viewer.tab.reload()
+  expect read_notebook(viewer.tab) == [] and viewer.is_warning()
+
+  for label in ["Autopilot", "4×"] { viewer.tab.click(label) }
+  viewer.take_a_new_slab()
+  viewer.sweep()
+  expect viewer.slabs_and_passes() == ["Slab 1: 1.0"] and not viewer.is_warning()
+  expect viewer.tab.stored(:local, "notebook.unread") == "[1, 2"
+}
+
+test "a reading is added to the newest saved notebook, even if this tab hasn't heard of that" {
+  set_time_limit(5m)
+  viewer = Viewer.at_a_new_slab()
+  var book = Notebook()
+  _ = book.write(first_pass(), none, is_automatic: false)
+  viewer.tab.store(:local, "notebook", json.encode(book), is_heard: false)
+  viewer.sweep(motor: 28)
+  expect viewer.slabs_and_motors() == ["Slab 2: 28 mm/s", "Slab 1: 12 mm/s"]
 }
 
 test "two tabs that sweep at once share the notebook, and their slabs get different numbers" {
@@ -87,6 +114,24 @@ test "once there's room, a tab saves all its readings, and loses none of another
     viewer.tab.reload()
     expect viewer.slabs_and_motors() == all
   }
+}
+
+test "a Clear that couldn't be saved is saved later, and spares what another tab wrote after it" {
+  set_time_limit(10m)
+  (first, second) = (Viewer.at_a_new_slab(), Viewer.at_a_new_slab())
+  first.use_up_a_slab(28)
+  first.tab.set_storage_full(true)
+  first.clear()
+  expect read_notebook(first.tab) == [] and first.is_warning()
+  expect second.slabs_and_motors() == ["Slab 1: 28 mm/s"]
+
+  first.tab.set_storage_full(false)
+  second.sweep(30)
+  first.sweep(32)
+  both: List<Text> = ["Slab 3: 32 mm/s", "Slab 2: 30 mm/s"]
+  expect first.slabs_and_motors() == both and not first.is_warning()
+  first.tab.reload()
+  expect first.slabs_and_motors() == both and not first.is_warning()
 }
 
 // Each reading is known by its Band. A test that drew its own steps would take too long with a GPU.

@@ -16,6 +16,14 @@ test "a slab gets the next number at its first reading, and Clear doesn't start 
   expect book.write(first_pass(), none, false) == 3 and book.slabs() == [3]
 }
 
+test "a notebook opens from the text that browsers already have" {
+  entry = `{"id":7,"slab":3,"is_automatic":true,"reading":` + json.encode(first_pass()) + "}"
+  text = `{"entries":[` + entry + `],"last_slab":4,"last_id":9}`
+  book = json.try_decode<Notebook>(text) else panic("it can't be read")
+  expect book.entries == [Entry { id: 7, slab: 3, is_automatic: true, reading: first_pass() }]
+  expect book.last_slab == 4 and book.last_id == 9
+}
+
 test "a full notebook drops the autopilot's reading, then refuses its next, then drops my oldest" {
   var book = Notebook()
   for slab in 1..=100 { _ = book.write(first_pass(), none, is_automatic: slab == 50) }

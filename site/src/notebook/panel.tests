@@ -121,6 +121,19 @@ test "a ring that's held in the middle for a second reads half a pass, by hand" 
   expect held.motor == "by hand" and held.band == "24 mm" and held.k == "No k: a ring was held"
 }
 
+test "a ring that's held clear of the slab still costs the pass its k" {
+  set_time_limit(5m)
+  viewer = Viewer.at_a_new_slab()
+  viewer.send_ring()
+  wait(20s / 4)
+  viewer.press_at(-12.0)
+  wait(1500ms)
+  viewer.tab.pointer_up()
+  [held] = read_notebook(viewer.tab) else panic("there should be one reading")
+  expect held.passes == "1.0" and held.bench_time == "22.1 s"
+  expect held.motor == "by hand" and held.k == "No k: a ring was held"
+}
+
 fn key_of(tab: BrowserTab) -> List<Text> { tab.texts(css(".key b, .key span")) }
 
 // The middles of the targets, across or down the page.

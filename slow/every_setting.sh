@@ -11,8 +11,8 @@ cat >> "$copy/furnace.tests" <<'END'
 
 test "every setting" {
   set_time_limit(1h)
-  (speeds, bands) = (List.filled_by(9, k => 2 + 2 * k), List.filled_by(13, k => 16 + 2 * k))
-  expect wrong_lessons(speeds, bands) == []
+  (motors, bands) = (List.filled_by(9, k => 2 + 2 * k), List.filled_by(13, k => 16 + 2 * k))
+  expect wrong_lessons(motors, bands) == []
 }
 END
 stet test "$copy/furnace.tests" --optimized --only "every setting"

@@ -1,11 +1,10 @@
 // Finds the longest piece of a slab that's pure enough to keep.
-import ./cells { columns }
+import ./cells { columns, millimeters_per_column }
 import ./impurity { Kind }
 import ./slab { Speck }
 
 // Each speck stands for one atom in a column of this many.
 pub const atoms_per_column = 10_000
-pub const millimeters_per_column = 2
 
 // `limit` is the most specks that a piece may have for each of its columns, on average.
 pub table Purity | title: Str | limit: Size {

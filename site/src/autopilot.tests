@@ -1,6 +1,6 @@
 import random
 import test_tabs { becomes_true, css, wait }
-import ./rail { Settings }
+import ./settings { Settings }
 import ./testing/readings { read_notebook }
 import ./testing/viewer { Viewer }
 import ./testing/worlds { run_for, run_until, sliders, world_at_a_new_slab }

@@ -3,6 +3,7 @@
 pub const columns = 120
 pub const rows = 24
 pub const cell_count = columns * rows
+pub const millimeters_per_column = 2
 
 // A speck's place is measured in fine steps, so that it can glide across a cell.
 pub const steps_per_cell = 256

@@ -1,6 +1,6 @@
 // The controls below the picture.
 import icons { Icon }
-import ./assay { Purity, millimeters_per_column }
+import ./assay { Purity }
 import ./freezing { safe_speed }
 import ./lab { Pace }
 
@@ -18,40 +18,49 @@ pub view Controls() {
   </div>
 }
 
-// The bench counts in cells, but a slider is in millimeters, since a screen reader is given its
-// value.
 view Sliders() {
-  live speed = lab.motor_speed * millimeters_per_column
-  live width = lab.band_width * millimeters_per_column
-  live speed_text = "{@speed} mm/s"
-  live width_text = "{@width} mm"
+  <Slider
+    name="Motor"
+    tip={motor_tip}
+    unit="mm/s"
+    least={4}
+    amount={lab.settings.motor}
+    is_dangerous={lab.settings.speed_in_cells() > safe_speed}
+    on.slide={lab.set_motor(value)}
+  />
+  <Slider
+    name="Band"
+    tip={band_tip}
+    unit="mm"
+    least={16}
+    amount={lab.settings.band}
+    on.slide={lab.set_band(value)}
+  />
+}
 
-  <label class="control" data-tip={motor_tip}>
-    <span>"Motor " <b class.danger={F32(lab.motor_speed) > safe_speed}>{@speed_text}</b></span>
+view Slider(
+  name: Str,
+  tip: Str,
+  unit: Str,
+  least: Int,
+  amount: Int,
+  is_dangerous: Bool = false,
+  on.slide: Int,
+) {
+  live figure = "{amount} {unit}"
+
+  <label class="control" data-tip={tip}>
+    <span>"{name} " <b class.danger={is_dangerous}>{@figure}</b></span>
     <input
       type="range"
-      aria-label="Motor"
-      aria-valuetext={@speed_text}
-      data-tip={motor_tip}
-      min="4"
+      aria-label={name}
+      aria-valuetext={@figure}
+      data-tip={tip}
+      min={least}
       max="40"
-      step={millimeters_per_column}
-      value={@speed}
-      on.input={lab.set_motor_speed(value / millimeters_per_column)}
-    />
-  </label>
-  <label class="control" data-tip={band_tip}>
-    <span>"Band " <b>{@width_text}</b></span>
-    <input
-      type="range"
-      aria-label="Band"
-      aria-valuetext={@width_text}
-      data-tip={band_tip}
-      min="16"
-      max="40"
-      step={millimeters_per_column}
-      value={@width}
-      on.input={lab.set_band_width(value / millimeters_per_column)}
+      step="2"
+      value={amount}
+      on.input={on.slide(value)}
     />
   </label>
 }

@@ -54,11 +54,11 @@ pub fn Furnace.bench_time(self) -> Tenths {
   Tenths.units(@molten_steps * 10 / steps_per_second)
 }
 
-pub fn Furnace.step(edit self, rings: [Ring], band: F32) {
+pub fn Furnace.step(edit self, rings: [Ring], band_in_cells: F32) {
   claim @molten_steps == old @molten_steps + (if @slab.is_solid() { 0 } else { 1 })
 
   @steps = @steps +% 1
-  @heat.step(rings, band)
+  @heat.step(rings, band_in_cells)
   currents.stir(edit @slab, @heat, F32(@steps) * step_seconds, edit @dice)
   freezing.segregate(edit @slab, @heat, freezing.is_surging(@steps), edit @dice)
   for cell in 0..cell_count {

@@ -1,10 +1,12 @@
-import ./assay { Purity, longest_pure_piece, millimeters_per_column }
+import ./assay { Purity, longest_pure_piece }
 import ./cells { cell_count, columns, rows }
 import ./impurity { Kind }
 import ./rail { Rail }
+import ./settings { Settings }
 
 // Sends rings along a new slab, one behind another, and waits for it to freeze.
-fn swept(passes: Int, speed: F32) -> Furnace {
+fn swept(passes: Int, motor: Int) -> Furnace {
+  settings = Settings { motor, band: 24 }
   var furnace = Furnace(1), rail = Rail(), sent = 0
   while sent < passes or not rail.rings.is_empty() or not furnace.slab.is_solid() {
     if sent < passes and rail.head_start() > 36 {
@@ -12,8 +14,8 @@ fn swept(passes: Int, speed: F32) -> Furnace {
       sent += 1
     }
 
-    rail.step(speed)
-    furnace.step(rail.rings, 12)
+    rail.step(settings.speed_in_cells())
+    furnace.step(rail.rings, settings.band_in_cells())
   }
 
   furnace
@@ -39,14 +41,14 @@ fn Furnace.stripes(self) -> Int {
 }
 
 test "a calm pass herds copper to the far end, and gallium less well, and leaves no stripes" {
-  furnace = swept(1, 6)
+  furnace = swept(passes: 1, motor: 12)
   expect furnace.passes() == 1 and furnace.stripes() == 0
   expect furnace.share(:copper, 108, columns) > 60
   expect 44 < furnace.share(:gallium, 108, columns) < 57
 }
 
 test "several passes gather boron at the near end, and clear the middle" {
-  furnace = swept(4, 6)
+  furnace = swept(passes: 4, motor: 12)
   expect furnace.passes() == 4
   expect furnace.share(:boron, 0, 12) > 30 and furnace.share(:boron, 100, columns) == 0
   expect furnace.share(:copper, 0, 80) < 2
@@ -54,13 +56,14 @@ test "several passes gather boron at the near end, and clear the middle" {
 }
 
 test "a hurried pass leaves stripes, and herds little" {
-  furnace = swept(1, 18)
+  furnace = swept(passes: 1, motor: 36)
   expect furnace.stripes() >= 8
   expect furnace.share(:copper, 108, columns) < 20
 }
 
 test "a slower pass cleans better" {
-  expect swept(1, 3).share(:copper, 0, 60) < swept(1, 8).share(:copper, 0, 60) - 4
+  (slow, fast) = (swept(passes: 1, motor: 6), swept(passes: 1, motor: 16))
+  expect slow.share(:copper, 0, 60) < fast.share(:copper, 0, 60) - 4
 }
 
 // Lowers a ring on one place for two seconds, and waits for its band to freeze.
@@ -97,10 +100,10 @@ test "a ring that stands still stirs its band, and moves nothing outside it" {
 // A ring that stands still is the slowest of all, so it shows up any drift in the currents.
 test "the currents keep the specks as thick at the edges of a pool as inside it" {
   set_time_limit(2m)
-  (x, band) = (F32(each(1, 60, 119)), F32(each(8, 13, 20)))
+  (x, band_in_cells) = (F32(each(1, 60, 119)), F32(each(8, 13, 20)))
   var furnace = Furnace(1), visits = List.filled(cell_count, 0)
   for step in 0..3000 {
-    furnace.step([Ring { x, power: 1 }], band)
+    furnace.step([Ring { x, power: 1 }], band_in_cells)
     if step < 300 { continue }
     for speck in furnace.slab.specks { visits[speck.place.cell()] += 1 }
   }
@@ -117,15 +120,15 @@ test "the currents don't pile specks against the end of the slab" {
 }
 
 // ## Trials
-// A student takes a new slab and sends rings one at a time, letting it freeze after each. Speeds
-// are in mm/s and bands in mm, as on the sliders.
+// A student takes a new slab and sends rings one at a time, letting it freeze after each.
 
-fn Furnace.send_ring(edit self, speed: Int, band: Int) {
+fn Furnace.send_ring(edit self, motor: Int, band: Int) {
+  settings = Settings { motor, band }
   var rail = Rail()
   rail.send()
   while not rail.rings.is_empty() or not @slab.is_solid() {
-    rail.step(F32(speed) / F32(millimeters_per_column))
-    @step(rail.rings, F32(band) / F32(millimeters_per_column))
+    rail.step(settings.speed_in_cells())
+    @step(rail.rings, settings.band_in_cells())
   }
 }
 
@@ -146,15 +149,15 @@ type Trial { furnaces: List<Furnace> }
 // Two trials may differ by this many specks for no reason.
 const chance = 40.0
 
-fn Trial.new(speed: Int, band: Int, passes: Int = 1) -> Trial {
+fn Trial.new(motor: Int, band: Int, passes: Int = 1) -> Trial {
   var trial = Trial { furnaces: List.filled_by(5, slab => Furnace(slab + 1)) }
-  trial.sweep(speed, band, passes)
+  trial.sweep(motor, band, passes)
   trial
 }
 
-fn Trial.sweep(edit self, speed: Int, band: Int, passes: Int) {
+fn Trial.sweep(edit self, motor: Int, band: Int, passes: Int) {
   for edit furnace in @furnaces {
-    for _ in 0..passes { furnace.send_ring(speed, band) }
+    for _ in 0..passes { furnace.send_ring(motor, band) }
   }
 }
 
@@ -170,46 +173,46 @@ fn Trial.marked(self, purity: Purity) -> F64 {
 
 test "with a 16 mm band, 4 mm/s cleans as well as 12 mm/s, and better than 18 mm/s" {
   set_time_limit(3m)
-  slowest = Trial(speed: 4, band: 16).left_behind(:copper)
-  expect slowest <= Trial(speed: 12, band: 16).left_behind(:copper) + chance
-  expect slowest < Trial(speed: 18, band: 16).left_behind(:copper)
+  slowest = Trial(motor: 4, band: 16).left_behind(:copper)
+  expect slowest <= Trial(motor: 12, band: 16).left_behind(:copper) + chance
+  expect slowest < Trial(motor: 18, band: 16).left_behind(:copper)
 }
 
 test "with a 24 mm band, 4 mm/s cleans as well as 8 mm/s" {
   set_time_limit(3m)
-  slower = Trial(speed: 4, band: 24).left_behind(:copper)
-  expect slower <= Trial(speed: 8, band: 24).left_behind(:copper) + chance
+  slower = Trial(motor: 4, band: 24).left_behind(:copper)
+  expect slower <= Trial(motor: 8, band: 24).left_behind(:copper) + chance
 }
 
 test "a wide band carries more at first" {
   set_time_limit(3m)
-  wide = Trial(speed: 12, band: 40).left_behind(:copper)
-  expect wide < Trial(speed: 12, band: 16).left_behind(:copper)
+  wide = Trial(motor: 12, band: 40).left_behind(:copper)
+  expect wide < Trial(motor: 12, band: 16).left_behind(:copper)
 }
 
 test "a narrow band gets cleaner in the end" {
   set_time_limit(15m)
-  narrow = Trial(speed: 12, band: 16, passes: 24).marked(:fine)
-  expect narrow > Trial(speed: 12, band: 40, passes: 24).marked(:fine)
+  narrow = Trial(motor: 12, band: 16, passes: 24).marked(:fine)
+  expect narrow > Trial(motor: 12, band: 40, passes: 24).marked(:fine)
 }
 
 test "at each corner of the green settings, one pass refines and three leave a long piece" {
   set_time_limit(5m)
-  (speed, band) = (each(4, 18), each(16, 40))
-  var trial = Trial(speed, band)
+  (motor, band) = (each(4, 18), each(16, 40))
+  var trial = Trial(motor, band)
   expect trial.left_behind(:copper) < 500.0
-  trial.sweep(speed, band, 2)
+  trial.sweep(motor, band, 2)
   expect trial.marked(:fair) >= 150.0
 }
 
 test "the widest band at the fastest green speed leaves no streak along the middle" {
   set_time_limit(3m)
-  for furnace in Trial(speed: 18, band: 40).furnaces { expect furnace.streak(9) <= 40.0 }
+  for furnace in Trial(motor: 18, band: 40).furnaces { expect furnace.streak(9) <= 40.0 }
 }
 
 test "36 mm/s leaves stripes and more copper than 18 mm/s, which leaves no stripes" {
   set_time_limit(3m)
-  (hurried, calm) = (Trial(speed: 36, band: 24), Trial(speed: 18, band: 24))
+  (hurried, calm) = (Trial(motor: 36, band: 24), Trial(motor: 18, band: 24))
   expect hurried.furnaces.all(furnace => furnace.stripes() >= 8)
   expect calm.furnaces.all(furnace => furnace.stripes() == 0)
   expect hurried.left_behind(:copper) > calm.left_behind(:copper)
@@ -217,22 +220,22 @@ test "36 mm/s leaves stripes and more copper than 18 mm/s, which leaves no strip
 
 test "stripes begin well below the motor's top speed" {
   set_time_limit(3m)
-  expect Trial(speed: 28, band: 24).average(furnace => furnace.stripes()) >= 8.0
+  expect Trial(motor: 28, band: 24).average(furnace => furnace.stripes()) >= 8.0
 }
 
 test "after many passes the dirty end is still a length of the slab" {
   set_time_limit(3m)
   var furnace = Furnace(1)
-  for _ in 0..8 { furnace.send_ring(speed: 12, band: 16) }
+  for _ in 0..8 { furnace.send_ring(motor: 12, band: 16) }
   expect furnace.share(:copper, 100, columns) > 95 and furnace.share(:copper, 115, columns) < 50
 }
 
-// Tries each speed with each band, and lists the trials that teach zone refining wrongly.
+// Tries each Motor setting with each Band, and lists the trials that teach zone refining wrongly.
 // slow/every_setting.sh calls this too.
-fn wrong_lessons(speeds: [Int], bands: [Int]) -> List<Text> {
+fn wrong_lessons(motors: [Int], bands: [Int]) -> List<Text> {
   var trials = Map<(Int, Int), Trial>(), wrong = List<Text>()
-  for speed in speeds {
-    for band in bands { trials[(speed, band)] = Trial(speed, band) }
+  for motor in motors {
+    for band in bands { trials[(motor, band)] = Trial(motor, band) }
   }
 
   for setting, trial in trials {
@@ -257,18 +260,18 @@ test "while the lamp is green, going slower or widening the band never cleans wo
 }
 
 // The sliders move 2 at a time.
-type GreenSpeed = Int where 4 <= it <= 18 and it % 2 == 0
+type GreenMotor = Int where 4 <= it <= 18 and it % 2 == 0
 type Band = Int where 16 <= it <= 40 and it % 2 == 0
 
 test "any green pass carries off most of the copper, less of the gallium, and leaves no marks" (
   seed: u16,
-  speed: GreenSpeed,
+  motor: GreenMotor,
   band: Band,
 ) {
   set_time_limit(2m)
   raw = Furnace(seed)
   var furnace = copy raw
-  furnace.send_ring(speed, band)
+  furnace.send_ring(motor, band)
   percent_left =
     [Kind.copper, :gallium].map(kind => furnace.left_behind(kind) * 100 / raw.left_behind(kind))
   expect percent_left[0] < 50 and percent_left[0] < percent_left[1]

@@ -39,17 +39,17 @@ pub fn Heat.growth_speed(self, column: Column, row: Row) -> F32 {
   -@warming[cell_at(column, row)] / max(@slope(column, row).length(), 0.001)
 }
 
-pub fn Heat.step(edit self, rings: [Ring], band: F32) {
+pub fn Heat.step(edit self, rings: [Ring], band_in_cells: F32) {
   for cell in 0..cell_count { @warming[cell] = -@temperatures[cell] * response }
-  for ring in rings { @shine(ring, band) }
+  for ring in rings { @shine(ring, band_in_cells) }
   for cell in 0..cell_count { @temperatures[cell] += @warming[cell] * step_seconds }
 }
 
 // A ring heats the slab's faces more than its core, which gives the band a waist.
-fn Heat.shine(edit self, ring: Ring, band: F32) {
+fn Heat.shine(edit self, ring: Ring, band_in_cells: F32) {
   for row in 0..rows {
     from_core = (F32(row) + 0.5) / F32(rows) * 2 - 1
-    spread = band * (0.8 + 0.25 * from_core * from_core)
+    spread = band_in_cells * (0.8 + 0.25 * from_core * from_core)
     first = (ring.x - spread).to_int_clamped(0, columns - 1)
     last = (ring.x + spread).to_int_clamped(0, columns - 1)
     for column in first..=last {

@@ -1,8 +1,8 @@
 // Moves a ring to the middle of the slab, over three seconds.
-fn heated(speed: F32, band: F32) -> Heat {
+fn heated(speed: F32, band_in_cells: F32) -> Heat {
   var heat = Heat()
   for step in -180..=0 {
-    heat.step([Ring { x: 60 + F32(step) * step_seconds * speed, power: 1 }], band)
+    heat.step([Ring { x: 60 + F32(step) * step_seconds * speed, power: 1 }], band_in_cells)
   }
 
   heat

@@ -5,8 +5,8 @@ import ./bracket { Bracket, press_saw }
 import ./grip { Grip, Hand }
 import ./impurity { Kind }
 import ./notebook/desk
-import ./rail { Settings }
 import ./seeds { Seeds }
+import ./settings { Settings }
 import ./world { World }
 
 // `rate` is how many seconds pass in the world for each real one.
@@ -28,10 +28,7 @@ pub var is_automatic = true
 pub var spotlight: Kind? = none
 pub live bracket = Bracket(@world, @spotlight)
 
-// These two are in cells.
-pub var motor_speed = 6
-pub var band_width = 12
-pub live settings = Settings { speed: F32(@motor_speed), band: F32(@band_width) }
+pub var settings = Settings { motor: 12, band: 24 }
 
 // Moves the world on by one step's worth of real time.
 pub fn tick() {
@@ -63,7 +60,7 @@ pub fn toggle_grip() {
   }
 }
 
-pub fn steer(way: F32) { @held.steer(edit @world, way, @settings.speed) }
+pub fn steer(way: F32) { @held.steer(edit @world, way, @settings.speed_in_cells()) }
 pub fn pull(hand: Hand, x: F32) { @held.pull(edit @world, hand, x) }
 pub fn let_go(hand: Hand) { @held.let_go(edit @world, hand) }
 pub fn choose(purity: Purity) { @world.choose(purity) }
@@ -74,14 +71,12 @@ pub fn discard_slab() { @world.discard_slab() }
 pub fn set_pace(chosen: Pace) { @pace = chosen }
 pub fn set_automatic(is_on: Bool) { @is_automatic = is_on }
 
-pub fn set_motor_speed(speed: Int) {
-  @motor_speed = speed
-  @world.note_settings(@settings)
-}
+pub fn set_motor(motor: Int) { adjust(Settings { ..@settings, motor }) }
+pub fn set_band(band: Int) { adjust(Settings { ..@settings, band }) }
 
-pub fn set_band_width(width: Int) {
-  @band_width = width
-  @world.note_settings(@settings)
+fn adjust(chosen: Settings) {
+  @settings = chosen
+  @world.note_settings(chosen)
 }
 
 pub fn toggle_spotlight(kind: Kind) {

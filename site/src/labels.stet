@@ -1,7 +1,6 @@
 // The words that are laid over the picture.
 import shading { vec2 }
-import ./assay { millimeters_per_column }
-import ./cells { columns }
+import ./cells { columns, millimeters_per_column }
 import ./lab
 import ./picture/chart
 import ./picture/gems

@@ -1,14 +1,10 @@
 // What was done to a slab in one melt, which lasts from its first molten cell until it's all solid.
-import ./assay { millimeters_per_column }
 import ./cells { columns }
-import ./rail { Rail, Settings }
+import ./rail { Rail }
+import ./settings { Settings }
 
 // Where a slider stood all through a melt, in millimeters or in millimeters a second.
 pub type Dial = steady(Int) | mixed
-
-fn dial_at(cells: F32) -> Dial {
-  :steady((cells * F32(millimeters_per_column)).round().to_int() else panic("a setting is finite"))
-}
 
 // `most_rings` is the most that were on the slab at once, which leaves out any beyond its ends.
 pub type Melt {
@@ -26,12 +22,12 @@ pub type Melt {
   }
 
 pub fn Melt.new(settings: Settings, is_first: Bool) -> Melt {
-  Melt { is_first, motor: dial_at(settings.speed), band: dial_at(settings.band) }
+  Melt { is_first, motor: :steady(settings.motor), band: :steady(settings.band) }
 }
 
 pub fn Melt.note_settings(edit self, settings: Settings) {
-  if @motor != dial_at(settings.speed) { @motor = :mixed }
-  if @band != dial_at(settings.band) { @band = :mixed }
+  if @motor != :steady(settings.motor) { @motor = :mixed }
+  if @band != :steady(settings.band) { @band = :mixed }
 }
 
 pub fn Melt.note_rings(edit self, rail: Rail) {

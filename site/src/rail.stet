@@ -19,10 +19,6 @@ const top_speed: F32 = 26
 // A held ring goes at this many cells a second for each cell that it's behind the hand.
 pub const eagerness: F32 = 3
 
-// `speed` is the motor's, in cells a second, and `band` is how wide a ring melts if it stands
-// still.
-pub data Settings { speed: F32, band: F32 }
-
 // `drive` is how fast the motor or the hand is moving a ring, and `speed` is how fast it really
 // goes, since another may shove it or hold it up. `power` rises from 0.0 to 1.0 as it warms up.
 pub data Ring { x: F32, drive: F32 = 0, speed: F32 = 0, power: F32 = 0, is_held: Bool = false }

@@ -1,5 +1,5 @@
 import ./autopilot
-import ./rail { Settings }
+import ./settings { Settings }
 import ./testing/worlds { run_for, run_until, sliders, world_at_a_new_slab }
 import ./world { World }
 

@@ -1,6 +1,5 @@
 // The textbook's curve for a first pass, and the segregation coefficient k that best fits a slab.
-import ./assay { millimeters_per_column }
-import ./cells { columns }
+import ./cells { columns, millimeters_per_column }
 import ./impurity { Kind }
 
 pub const slice_count = 12

@@ -3,8 +3,9 @@ import ./assay { Piece, Purity, is_best, longest_pure_piece }
 import ./furnace { Furnace }
 import ./melt { Melt }
 import ./pools { moved_only_through_melt }
-import ./rail { Rail, Settings }
+import ./rail { Rail }
 import ./reading { Reading }
+import ./settings { Settings }
 import ./shelf { Kept, Shelf }
 
 // Each slab goes through these in order. `steps` is the least time that one takes.
@@ -182,8 +183,8 @@ fn World.refine(edit self, settings: Settings) -> Reading? {
   proved require @takes_rings()
 
   is_raw = @furnace.molten_steps == 0
-  @rail.step(settings.speed)
-  @furnace.step(@rail.rings, settings.band)
+  @rail.step(settings.speed_in_cells())
+  @furnace.step(@rail.rings, settings.band_in_cells())
   @mark = longest_pure_piece(@furnace.slab.specks, @purity)
   if @furnace.slab.is_solid() { return Reading(@furnace, try @melt.take()) }
 

@@ -15,7 +15,7 @@ const tube_radius: F32 = 0.42
 const glow_radius: F32 = 36
 
 // The light on the wall, and the halves of the loops that pass behind the slab.
-pub fn draw_behind(edit pass: RenderPass, rail: Rail, band: F32, brush: Brush) {
+pub fn draw_behind(edit pass: RenderPass, rail: Rail, band_in_cells: F32, brush: Brush) {
   rings = gpu.Buffer.of(rail.rings)
   pass.draw_quads(
     rings,
@@ -26,21 +26,21 @@ pub fn draw_behind(edit pass: RenderPass, rail: Rail, band: F32, brush: Brush) {
   pass.draw_quads(
     rings,
     :premultiplied,
-    ring => bounds(ring, ring.x, band),
-    (pixel, ring) => loops(pixel.position_2d(), ring, band, 1, brush) * opacity(ring),
+    ring => bounds(ring, ring.x, band_in_cells),
+    (pixel, ring) => loops(pixel.position_2d(), ring, band_in_cells, 1, brush) * opacity(ring),
   )
 }
 
-pub fn draw_in_front(edit pass: RenderPass, rail: Rail, band: F32, brush: Brush) {
+pub fn draw_in_front(edit pass: RenderPass, rail: Rail, band_in_cells: F32, brush: Brush) {
   hand = rail.hand
   pass.draw_quads(
     gpu.Buffer.of(rail.rings),
     :premultiplied,
-    ring => bounds(ring, hand, band),
+    ring => bounds(ring, hand, band_in_cells),
     (pixel, ring) => {
       at = pixel.position_2d()
-      behind = over(loops(at, ring, band, -1, brush), leash(at, ring, hand, brush))
-      over(carriage(at - vec2(ring.x, rail_y), ring, band, brush), behind) * opacity(ring)
+      behind = over(loops(at, ring, band_in_cells, -1, brush), leash(at, ring, hand, brush))
+      over(carriage(at - vec2(ring.x, rail_y), ring, band_in_cells, brush), behind) * opacity(ring)
     },
   )
 }
@@ -56,8 +56,8 @@ fn light_on_wall(at: Vec2, ring: Ring) -> F32 {
   ring.power * opacity(ring) * 0.5 * exp(-distance / 8) * smoothstep(glow_radius, 15, distance)
 }
 
-fn bounds(ring: Ring, hand: F32, band: F32) -> Quad {
-  (other, margin) = (if ring.is_held { hand } else { ring.x }, loop_offset(band) + 4)
+fn bounds(ring: Ring, hand: F32, band_in_cells: F32) -> Quad {
+  (other, margin) = (if ring.is_held { hand } else { ring.x }, loop_offset(band_in_cells) + 4)
   quad_between(
     vec2(min(ring.x, other) - margin, rail_y - 3),
     vec2(max(ring.x, other) + margin, axis_y + loop_radii.y + 1),
@@ -65,11 +65,11 @@ fn bounds(ring: Ring, hand: F32, band: F32) -> Quad {
 }
 
 // The loops move apart to melt a wider band.
-fn loop_offset(band: F32) -> F32 { band * 0.26 }
+fn loop_offset(band_in_cells: F32) -> F32 { band_in_cells * 0.26 }
 
 // `side` is -1.0 for the left halves, which are nearer, and 1.0 for the right halves.
-fn loops(at: Vec2, ring: Ring, band: F32, side: F32, brush: Brush) -> Rgba {
-  (from_center, apart) = (at - vec2(ring.x, axis_y), vec2(loop_offset(band), 0))
+fn loops(at: Vec2, ring: Ring, band_in_cells: F32, side: F32, brush: Brush) -> Rgba {
+  (from_center, apart) = (at - vec2(ring.x, axis_y), vec2(loop_offset(band_in_cells), 0))
   over(
     half_loop(from_center - apart, side, ring.power, brush),
     half_loop(from_center + apart, side, ring.power, brush),
@@ -86,11 +86,11 @@ fn half_loop(at: Vec2, side: F32, power: F32, brush: Brush) -> Rgba {
   color.opaque() * brush.cover(distance.abs() - tube_radius)
 }
 
-fn carriage(at: Vec2, ring: Ring, band: F32, brush: Brush) -> Rgba {
+fn carriage(at: Vec2, ring: Ring, band_in_cells: F32, brush: Brush) -> Rgba {
   drop = axis_y - loop_radii.y - rail_y
   post = metal(steel, at.x / 0.6).opaque()
     * brush.cover(to_box(at - vec2(0, drop / 2), vec2(0.6, drop / 2), 0))
-  to_yoke = to_box(at - vec2(0, drop - 0.3), vec2(loop_offset(band) + 1, 0.65), 0.4)
+  to_yoke = to_box(at - vec2(0, drop - 0.3), vec2(loop_offset(band_in_cells) + 1, 0.65), 0.4)
   yoke = metal(rgb(0.3, 0.15, 0.06), (at.y - drop + 0.3) / 0.65).opaque() * brush.cover(to_yoke)
 
   to_body = to_box(at, vec2(4.6, 1.9), 0.9)

@@ -5,7 +5,7 @@ import graphics { Frame, RenderPass }
 import shading { smoothstep, transparent, vec2 }
 import ../bracket { Bracket }
 import ../impurity { Kind }
-import ../rail { Settings }
+import ../settings { Settings }
 import ../world { World }
 import ./bench
 import ./blades
@@ -48,9 +48,9 @@ pub fn Picture.draw(
     bench.draw(edit pass, fields, parts.presence(world), brush)
     chart.draw(edit pass, shown, world.purity, parts.presence(world), brush)
     gems.draw(edit pass, world, brush)
-    coils.draw_behind(edit pass, world.rail, settings.band, brush)
+    coils.draw_behind(edit pass, world.rail, settings.band_in_cells(), brush)
     draw_slab_and_saw(edit pass, world, bracket, fields, dots, brush)
-    coils.draw_in_front(edit pass, world.rail, settings.band, brush)
+    coils.draw_in_front(edit pass, world.rail, settings.band_in_cells(), brush)
   })
 
   glow.present(frame, scene, camera.size)

@@ -1,12 +1,10 @@
 // Helpers for the tests that run a world without the page.
-import ../rail { Settings }
 import ../reading { Reading }
+import ../settings { Settings }
 import ../world { World }
 
-// The Motor in millimeters a second, and the Band in millimeters. The page starts at these.
-pub fn sliders(motor: Int = 12, band: Int = 24) -> Settings {
-  Settings { speed: F32(motor) / 2, band: F32(band) / 2 }
-}
+// The page starts at these defaults.
+pub fn sliders(motor: Int = 12, band: Int = 24) -> Settings { Settings { motor, band } }
 
 // A raw slab with no ring is in the chucks. `World(seed)` has the ring that the page opens with.
 pub fn world_at_a_new_slab() -> World {

@@ -59,8 +59,8 @@ fn catch_up() {
   behind = @draft else return
   base = stored()
   var book = base
-  rise = book.merge(behind.base, behind.book)
-  @picked.follow(behind.base.last_id, rise)
+  renumbering = book.merge(behind.base, behind.book)
+  @picked.follow(renumbering)
   @draft = Draft { base, book }
 }
 

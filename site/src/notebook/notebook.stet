@@ -1,6 +1,7 @@
 // The readings that are kept, and which one goes when there's no more room.
 import json { Json }
 import ../reading { Reading }
+import ./renumbering { Renumbering }
 
 pub const capacity = 100
 
@@ -71,9 +72,8 @@ pub fn Notebook.clear(edit self) {
 }
 
 // A tab changed `base` into `draft` and couldn't save that, and other tabs have changed `base` into
-// this notebook. This makes the draft's changes here too. The other tabs may have used its new
-// entries' ids, so those all rise by the amount that's returned.
-pub fn Notebook.merge(edit self, base: Notebook, draft: Notebook) -> Int {
+// this notebook. This makes the draft's changes here too, and says how its ids changed.
+pub fn Notebook.merge(edit self, base: Notebook, draft: Notebook) -> Renumbering {
   claim @last_slab == max(old @last_slab, draft.last_slab)
 
   // Every entry that neither side dropped is kept, as far as the limit allows.
@@ -84,7 +84,7 @@ pub fn Notebook.merge(edit self, base: Notebook, draft: Notebook) -> Int {
 
   claim every entry in draft.entries {
     entry.id <= base.last_id
-      or is_kept_if_it_fits(Entry { ..entry, id: entry.id + result }, @entries)
+      or is_kept_if_it_fits(Entry { ..entry, id: entry.id + result.rise }, @entries)
   }
 
   // What the draft dropped or cleared doesn't come back.
@@ -92,36 +92,41 @@ pub fn Notebook.merge(edit self, base: Notebook, draft: Notebook) -> Int {
     entry.id > old @last_id or draft.entries.has(entry) or not base.entries.has(entry)
   }
 
-  rise = max(@last_id - base.last_id, 0)
-  var entries = @entries.filter(entry => draft.entries.has(entry) or not base.entries.has(entry))
+  renumbering = Renumbering { last_shared: base.last_id, rise: max(@last_id - base.last_id, 0) }
+  var entries = without_dropped(@entries, base, draft)
+  insert_unsaved(edit entries, draft.entries, renumbering)
+  self = Notebook {
+    entries: within_capacity(entries),
+    last_slab: max(@last_slab, draft.last_slab),
+    last_id: max(@last_id, draft.last_id + renumbering.rise),
+  }
 
-  // An unsaved entry goes just after the one that it followed, since any that the draft hasn't
-  // heard of are newer.
+  renumbering
+}
+
+// Leaves out the entries that the draft once had, and has dropped or cleared.
+fn without_dropped(entries: [Entry], base: Notebook, draft: Notebook) -> List<Entry> {
+  entries.filter(entry => draft.entries.has(entry) or not base.entries.has(entry))
+}
+
+// An unsaved entry goes just after the one that it followed in the draft, since any that the draft
+// hasn't heard of are newer.
+fn insert_unsaved(edit entries: List<Entry>, drafted: [Entry], renumbering: Renumbering) {
   var place = 0
-  for done, entry in draft.entries {
-    invariant every other in @entries {
-      entries.has(other) or (base.entries.has(other) and not draft.entries.has(other))
+  for done, entry in drafted {
+    invariant every other in old entries { entries.has(other) }
+    invariant every other in drafted[..done] {
+      other.id <= renumbering.last_shared
+        or entries.has(Entry { ..other, id: other.id + renumbering.rise })
     }
 
-    invariant every other in draft.entries[..done] {
-      other.id <= base.last_id or entries.has(Entry { ..other, id: other.id + rise })
-    }
-
-    if entry.id > base.last_id {
-      entries.insert(place, Entry { ..entry, id: entry.id + rise })
+    if renumbering.is_unsaved(entry.id) {
+      entries.insert(place, Entry { ..entry, id: renumbering.new_id(entry.id) })
       place += 1
     } else if entries.find(entry) is some(index) {
       place = index + 1
     }
   }
-
-  self = Notebook {
-    entries: within_capacity(entries),
-    last_slab: max(@last_slab, draft.last_slab),
-    last_id: max(@last_id, draft.last_id + rise),
-  }
-
-  rise
 }
 
 fn within_capacity(all: [Entry]) -> List<Entry> {

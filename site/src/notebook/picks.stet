@@ -1,5 +1,6 @@
 // Which readings are plotted.
 import ./notebook { Entry }
+import ./renumbering { Renumbering }
 
 const most_picks = 3
 
@@ -22,9 +23,8 @@ pub fn Picks.toggle(edit self, id: Int, entries: [Entry]) {
   }
 }
 
-// The entries with ids above `last_saved` have had them raised by `rise`.
-pub fn Picks.follow(edit self, last_saved: Int, rise: Int) {
-  @ids = @ids.map(id => if id > last_saved { id + rise } else { id })
+pub fn Picks.follow(edit self, renumbering: Renumbering) {
+  @ids = @ids.map(id => renumbering.new_id(id))
 }
 
 // With nothing picked, that's the newest.

@@ -14,15 +14,18 @@ live saved = storage.slot(storage_key, Notebook(), shows_notice: false)
 // `book` is the notebook as this tab would save it, and `base` is the saved one that it builds on.
 data Draft { base: Notebook, book: Notebook }
 
-// There's one just while saving fails, since the slot then neither hears other tabs nor adds to
-// what they've saved.
+// There's one from a save that fails until the next that works. The slot takes nothing from other
+// tabs in that time, so their changes are merged into this.
 var draft: Draft? = none
+
+// Nothing reads this, but declaring it is what starts the watch. Without it, a tab that has a draft
+// wouldn't list another's readings until it wrote one of its own.
 live other_tabs = storage.watch(storage_key, on.outside_change: catch_up())
 
 // The oldest is first.
 pub live entries = if @draft is some(draft) { draft.book.entries } else { @saved.value.entries }
 pub live is_unreadable = @saved.is_unreadable
-pub live is_unsaved = @saved.has_failed
+pub live is_unsaved = @draft is not none
 
 pub var impurity = Kind.copper
 pub var picked = Picks()
@@ -39,19 +42,23 @@ pub fn show(kind: Kind) { @impurity = kind }
 pub fn toggle_pick(id: Int) { @picked.toggle(id, @entries) }
 pub fn clear() { change(book => book.clear()) }
 
-fn change<R: Owned>(make_change: pure fn(edit Notebook) -> R) -> R {
-  catch_up()
-  answer = if @draft is some(draft) {
-    var book = copy draft.book
-    made = make_change(edit book)
-    @saved.set(book)
-    made
-  } else {
-    @saved.change(make_change)
-  }
-
-  @draft = if @saved.has_failed { Draft { base: stored(), book: @saved.value } } else { none }
+// The slot's own `change` won't do, since once a save has failed it refuses to write over another
+// tab's, even if that has been merged in.
+fn change<R: Owned>(make_change: fn(edit Notebook) -> R) -> R {
+  var book = newest()
+  answer = make_change(edit book)
+  @saved.set(book)
+  @draft = if @saved.has_failed { Draft { base: stored(), book } } else { none }
   answer
+}
+
+// All that any tab has saved, even if this one hasn't heard of it yet, and all that this one
+// couldn't.
+fn newest() -> Notebook {
+  catch_up()
+  if @draft is some(draft) { return draft.book }
+  @saved.read_again()
+  @saved.value
 }
 
 // Brings what other tabs have saved into the draft.

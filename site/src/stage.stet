@@ -1,52 +1,31 @@
 // The canvas: it passes the pointer and the keys to the world, steps it at a steady rate, and draws
 // it.
 import browser
-import gpu
 import graphics
 import shading { Vec2, vec2 }
+import ./graphics_card
 import ./grip { Hand }
 import ./lab
 import ./labels { Labels }
 import ./picture/layout
 import ./picture/picture { Picture }
-import ./tempo
+import ./tempo { Metronome }
 
 var screen: HTMLCanvasElement? = none
-var has_gpu: Bool? = none
 
 // A touch that has just landed near the slab, and where along the rail it is.
 var landing: (Hand, F32)? = none
 
-// A browser may take its GPU away, as after a long sleep, and then have none for a while. The world
-// keeps nothing there, so it goes on from where it was.
-task find_gpu {
-  loop {
-    @has_gpu = await gpu.start()
-    if @has_gpu == true {
-      await gpu.lost()
-      @has_gpu = none
-    }
-
-    await sleep(2s)
-  }
-}
-
 task play {
-  run while @has_gpu == true and @screen is some(canvas)
+  run while graphics_card.is_present == true and @screen is some(canvas)
 
   var picture = Picture(lab.world)
   start = await Window.next_frame()
-  var last_frame = start, steps_due = 0.25
+  var last_frame = start, metronome = Metronome()
   loop {
     now = await Window.next_frame()
-
-    // A hidden tab gets no frames, so the gap is limited.
-    steps_due = min(steps_due + (now - last_frame) / 1000.0 * F64(tempo.steps_per_second), 6.25)
+    for _ in 0..metronome.steps_after(now - last_frame) { lab.tick() }
     last_frame = now
-    while steps_due >= 1.0 {
-      lab.tick()
-      steps_due -= 1.0
-    }
 
     graphics.resize_to_display(canvas)
     time = F32((now - start) / 1000.0)
@@ -108,8 +87,8 @@ pub view Stage() {
       on.keydown.space.prevent={if not event.repeat { lab.toggle_grip() }}
       on.blur={lab.let_go(:keyboard)}
     ></canvas>
-    if @has_gpu == true { <div class="overlay"><Labels/></div> }
-    if @has_gpu == false {
+    if graphics_card.is_present == true { <div class="overlay"><Labels/></div> }
+    if graphics_card.is_present == false {
       <p class="alert warning">"This page needs a browser that has WebGPU."</p>
     }
   </div>

@@ -7,6 +7,14 @@ import ./testing/viewer { Viewer, is_green }
 
 with test_tabs
 
+// A page test has no pen, so this is all that's checked of one.
+test "a pen takes a ring just where a finger does, and doesn't wait for the browser" {
+  (pen, finger) = (device_of(PointerEvent { pen: true }), device_of(PointerEvent { touch: true }))
+  expect finger.waits_for_browser and not pen.waits_for_browser
+  at = vec2(F32(each(-13, -11, 60, 131, 133)), F32(each(-11, -10, 12, 31, 32)))
+  expect pen.can_take_ring(at) == (-12 < at.x < 132 and -10.5 < at.y < 31.5)
+}
+
 // ## The mouse
 
 test "on a phone the page fits, and a press melts the slab just if it's on the bench" {

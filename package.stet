@@ -5,6 +5,6 @@ limits site
   may connect to self
 
   // The notebook isn't listed, so using it can move no speck, and change neither mark nor shelf.
-  only site/src/app, site/src/controls, site/src/help, site/src/labels, site/src/legend, site/src/pointer, site/src/stage may use site/src/lab.stet
+  only site/src/app, site/src/controls, site/src/keys, site/src/labels, site/src/legend, site/src/pointer, site/src/stage may use site/src/lab.stet
 
 ui site/

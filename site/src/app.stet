@@ -2,16 +2,17 @@
 import widgets/dialog { ConfirmDialog }
 import widgets/tooltips { Tooltips }
 import ./autopilot
-import ./bracket
 import ./coach
 import ./controls { Controls }
 import ./grip { Grip }
 import ./help { Help }
+import ./keys { KeyList }
 import ./lab
 import ./legend { Legend }
 import ./notebook/desk
 import ./notebook/notebook { Notebook }
 import ./notebook/panel { Panel }
+import ./saw_it_off
 import ./seeds { RandomSeeds, Seeds }
 import ./stage { Stage }
 import ./world { World }
@@ -23,7 +24,7 @@ claim never uses World.new except [lab.first_world]
 claim never uses World.discard_slab except [lab.discard_slab, autopilot.act]
 
 // The same goes for the saw, and only the person chooses a purity.
-claim never uses World.saw except [bracket.press_saw, autopilot.act]
+claim never uses World.saw except [saw_it_off.press, autopilot.act]
 claim never uses World.choose except [lab.choose]
 
 // Nothing guides a ring without saying whose hand it is.
@@ -45,8 +46,8 @@ view Page() {
     coach.advice(lab.world, spotlight: lab.spotlight)
   }
 
-  <main class="dark" on.keydown={help.press(event)}>
-    <header><h1>"Sweeping a Crystal Clean"</h1><Help/><Panel/><Legend/></header>
+  <main class="dark" on.keydown={keys.press(event)}>
+    <header><h1>"Sweeping a Crystal Clean"</h1><Help><KeyList/></Help><Panel/><Legend/></header>
     <Stage/>
     <footer><p class="coach" role="status">{@advice}</p><Controls/></footer>
     <ConfirmDialog/>

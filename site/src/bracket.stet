@@ -1,5 +1,4 @@
-// Chooses the one piece that's bracketed. The saw goes by the mark, so a person can ask for it only
-// while that's the piece.
+// Chooses the one piece that's bracketed.
 import ./assay { Piece, is_best, longest_piece_alone }
 import ./impurity { Kind }
 import ./world { World }
@@ -44,24 +43,6 @@ pub fn Bracket.count(self, world: World, kind: Kind) -> Size? {
 
   piece = try @piece
   world.furnace.slab.specks.count(speck => speck.kind == kind and piece.holds(speck))
-}
-
-// What Saw it off does, by its button or its key.
-pub fn press_saw(edit world: World, edit spotlight: Kind?) {
-  // Nobody sets the saw going while they're shown some other piece.
-  claim identical(world, old world) or Bracket(old world, old spotlight).piece == world.mark
-
-  // While it's unavailable it does nothing. Otherwise it shows all three, or saws if they were on
-  // view.
-  claim spotlight == if old world.can_saw() { none } else { old spotlight }
-  claim if old world.can_saw() and old spotlight is none {
-    world.phase == :cooling
-  } else {
-    identical(world, old world)
-  }
-
-  if not world.can_saw() { return }
-  if spotlight is none { world.saw() } else { spotlight = none }
 }
 
 pub fn Bracket.label(self) -> Text {

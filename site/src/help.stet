@@ -1,40 +1,13 @@
-// The keyboard's shortcuts, and a dialog that explains them and zone refining.
+// A dialog that explains zone refining and the bench.
 import widgets/dialog { Dialog }
-import widgets/shortcuts { Command }
-import ./lab { Pace }
 
-pub type Shortcut = send_ring | saw | new_slab | pause | hurry | help
-
-const commands: List<Command<Shortcut>> = [
-  Command { id: Shortcut.send_ring, label: "Send a ring", keys: "r" },
-  Command { id: Shortcut.saw, label: "Saw off the marked piece", keys: "s" },
-  Command { id: Shortcut.new_slab, label: "Start a new slab", keys: "n" },
-  Command { id: Shortcut.pause, label: "Stop or start time", keys: "p" },
-  Command { id: Shortcut.hurry, label: "Run time fast or normally", keys: "f" },
-  Command { id: Shortcut.help, label: "Show this help", keys: "?" },
-]
-
-var listener = shortcuts.Listener()
 var is_open = false
 
-pub fn press(key: KeyEvent) {
-  shortcut = @listener.press(key, commands) else return
-  match shortcut {
-    :send_ring => lab.send_ring()
-    :saw => if not key.repeat { lab.saw() }
-    :new_slab => lab.discard_slab()
-    :pause => if not key.repeat { toggle(:paused) }
-    :hurry => if not key.repeat { toggle(:fast) }
-    :help => @is_open = true
-  }
-}
+pub fn open() { @is_open = true }
 
-fn toggle(pace: Pace) {
-  lab.set_pace(if lab.pace == pace { :normal } else { pace })
-}
-
-pub view Help() {
-  <button class="ghost small" on.click={@is_open = true}>"How it works"</button>
+// Its children list the keys.
+pub view Help(children: view()) {
+  <button class="ghost small" on.click={open()}>"How it works"</button>
   if @is_open {
     <Dialog aria-label="Zone refining" on.close={@is_open = false}>
       <div class="stack">
@@ -76,7 +49,7 @@ pub view Help() {
           "To guide a ring by the keyboard, Tab to the picture. The arrow keys choose a place, and "
           "Space takes a ring there. They then drag it at about the motor's speed, and Space lets go."
         </p>
-        <shortcuts.Sheet commands={commands}/>
+        children()
         <button on.click={@is_open = false}>"Close"</button>
       </div>
     </Dialog>

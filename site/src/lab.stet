@@ -1,10 +1,11 @@
 // The page's state: the world, and what the person has chosen.
 import ./assay { Purity }
 import ./autopilot
-import ./bracket { Bracket, press_saw }
+import ./bracket { Bracket }
 import ./grip { Grip, Hand }
 import ./impurity { Kind }
 import ./notebook/desk
+import ./saw_it_off
 import ./seeds { Seeds }
 import ./settings { Settings }
 import ./world { World }
@@ -65,7 +66,7 @@ pub fn pull(hand: Hand, x: F32) { @held.pull(edit @world, hand, x) }
 pub fn let_go(hand: Hand) { @held.let_go(edit @world, hand) }
 pub fn choose(purity: Purity) { @world.choose(purity) }
 pub fn send_ring() { @world.send_ring() }
-pub fn saw() { press_saw(edit @world, edit @spotlight) }
+pub fn saw() { saw_it_off.press(edit @world, edit @spotlight) }
 pub fn discard_slab() { @world.discard_slab() }
 
 pub fn set_pace(chosen: Pace) { @pace = chosen }

@@ -5,7 +5,6 @@ import ./testing/fixed_seeds { FixedSeeds, usual_seed }
 import ./testing/twin { expect_same_piece }
 import ./testing/viewer { Viewer, is_clear, is_dark }
 import ./testing/worlds { run_for, run_until }
-import ./world { World }
 
 with test_tabs
 

@@ -18,16 +18,18 @@ fn after_one_slab(edit world: World, motor: Int) {
 
 // Lets the autopilot work until it's ready to saw the slab or throw it away.
 fn rings_sent(edit world: World, settings: Settings = sliders()) -> Int {
-  before = world.rail.started
+  var sent = 0
   while not (world.is_still() and world.furnace.passes() >= 10) {
+    before = world.rail.rings.size
     act(edit world)
+    sent += world.rail.rings.size - before
     world.step(settings)
   }
 
   var next = copy world
   act(edit next)
   expect next.phase != :refining
-  world.rail.started - before
+  sent
 }
 
 test "left alone, it sweeps ten times and keeps over half of the slab" {
@@ -63,13 +65,7 @@ test "it sends just ten rings along a new slab, however fast or wide they are" {
   set_time_limit(5m)
   settings = sliders(motor: each(18, 40), band: each(16, 40))
   var world = world_at_a_new_slab()
-  while world.rail.started < 10 or not world.is_still() {
-    act(edit world)
-    world.step(settings)
-    expect world.rail.started <= 10
-  }
-
-  expect world.furnace.passes() == 10
+  expect rings_sent(edit world, settings) == 10 and world.furnace.passes() == 10
 }
 
 test "it counts the passes that were made with one ring, which was never let go" {

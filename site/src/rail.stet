@@ -24,12 +24,8 @@ pub const eagerness: F32 = 3
 pub data Ring { x: F32, drive: F32 = 0, speed: F32 = 0, power: F32 = 0, is_held: Bool = false }
 
 // The rings are in order from left to right. `hand` is where the held one is being pulled to, or
-// where the keyboard would take one. `started` counts all the rings that there have been.
-pub type Rail {
-  pub readonly rings: List<Ring> = [],
-  pub readonly hand: F32 = 0,
-  pub readonly started: Int = 0,
-}
+// where the keyboard would take one.
+pub type Rail { pub readonly rings: List<Ring> = [], pub readonly hand: F32 = 0 }
   claim @rings.size <= most_rings
   claim @rings.count(ring => ring.is_held) <= 1
 
@@ -51,7 +47,6 @@ fn Rail.add_ring(edit self, x: F32) {
   proved require @rings.size < most_rings
 
   @rings.insert(@rings.count(ring => ring.x < x), Ring { x })
-  @started += 1
 }
 
 // Takes hold of the ring at x. If there's none it closes a new one round the slab, or takes the

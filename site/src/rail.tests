@@ -58,7 +58,7 @@ test "a second press in the same step takes the ring that the first one closed" 
   rail.grab(60)
   rail.let_go()
   rail.grab(69)
-  expect places(rail) == [60] and rail.started == 1 and rail.rings[0].is_held
+  expect places(rail) == [60] and rail.rings[0].is_held
 }
 
 test "five rings that are closed in one step are spread out from the held one, and a sixth is refused" {
@@ -69,7 +69,7 @@ test "five rings that are closed in one step are spread out from the held one, a
   rail.pull(69)
   expect rail.rings.map(ring => ring.x) == [31, 40.5, 50, 59.5, 69]
   rail.step(6)
-  expect places(rail) == [29, 39, 49, 59, 69] and rail.started == 5
+  expect places(rail) == [29, 39, 49, 59, 69]
 }
 
 // Only `steps` and `second` let time pass. So any number of the others can fall in one step, as

@@ -18,6 +18,19 @@ fn with_a_mark() -> World {
   world
 }
 
+// Sends rings this many cells apart. Any that are on the rail already count toward the total.
+fn send_rings(edit world: World, total: Int, gap: F32, settings: Settings = sliders()) {
+  var sent: Int = world.rail.rings.size
+  while sent < total {
+    if world.can_send() and world.rail.head_start() > gap {
+      world.send_ring()
+      sent += 1
+    }
+
+    world.step(settings)
+  }
+}
+
 test "there's nothing to saw off a raw slab" {
   var world = World(1)
   world.saw()
@@ -45,11 +58,8 @@ test "each of several slabs is cut at the purity that was chosen last, and shelv
   var world = World(7), labels = List<(Piece?, Purity, Int, Int)>()
   for (passes, purity) in [(4, Purity.superb), (2, Purity.fair), (3, Purity.fine)] {
     world.choose(:fair)
-    while world.rail.started < passes or not world.can_saw() {
-      if world.rail.started < passes and world.rail.head_start() > 36 { world.send_ring() }
-      world.step(sliders())
-    }
-
+    send_rings(edit world, passes, gap: 36)
+    run_until(edit world, it => it.can_saw())
     world.saw()
     world.choose(purity)
     run_until(edit world, it => it.phase == :sawing)
@@ -122,11 +132,9 @@ test "the help's challenge can be met, by many rings at the fastest green speed"
   set_time_limit(3m)
   var world = world_at_a_new_slab()
   world.choose(:superb)
-  while world.rail.started < 15 or not world.is_still() {
-    if world.rail.started < 15 and world.rail.head_start() > 24 { world.send_ring() }
-    world.step(sliders(motor: 18, band: 20))
-  }
-
+  settings = sliders(motor: 18, band: 20)
+  send_rings(edit world, 15, gap: 24, settings: settings)
+  run_until(edit world, it => it.is_still(), settings)
   expect (world.mark?.millimeters() else 0) >= 160 and world.furnace.bench_time() < 60.0
 }
 
@@ -134,11 +142,9 @@ test "given time, many narrow bands leave 160 mm at 99.99% too" {
   set_time_limit(3m)
   var world = World(1)
   world.choose(:superb)
-  while world.rail.started < 24 or not world.is_still() {
-    if world.rail.started < 24 and world.rail.head_start() > 28 { world.send_ring() }
-    world.step(sliders(band: 16))
-  }
-
+  settings = sliders(band: 16)
+  send_rings(edit world, 24, gap: 28, settings: settings)
+  run_until(edit world, it => it.is_still(), settings)
   expect (world.mark?.millimeters() else 0) >= 160
 }
 

@@ -40,11 +40,7 @@ claim never uses Notebook.clear except [desk.clear]
 claim before desk.clear() { dialog.confirm returned true }
 
 view Page() {
-  live advice = if lab.pace == :paused {
-    "Time is stopped."
-  } else {
-    coach.advice(lab.world, spotlight: lab.spotlight)
-  }
+  live advice = coach.advice(lab.world, lab.spotlight, is_paused: lab.pace == :paused)
 
   <main class="dark" on.keydown={keys.press(event)}>
     <header><h1>"Sweeping a Crystal Clean"</h1><Help><KeyList/></Help><Panel/><Legend/></header>

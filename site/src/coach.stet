@@ -4,7 +4,8 @@ import ./freezing { safe_speed }
 import ./impurity { Kind }
 import ./world { World }
 
-pub fn advice(world: World, spotlight: Kind? = none) -> Text {
+pub fn advice(world: World, spotlight: Kind?, is_paused: Bool) -> Text {
+  if is_paused { return "Time is stopped." }
   match world.phase {
     :loading => "Here comes a raw slab."
     :refining => while_refining(world, spotlight)

@@ -2,16 +2,19 @@ import test_tabs { becomes_true }
 import ./testing/viewer { Viewer }
 import ./testing/worlds { run_for, run_until, sliders }
 
+// Time is running, and all three impurities are on view.
+fn usual_advice(world: World) -> Text { advice(world, spotlight: none, is_paused: false) }
+
 fn advice_after_pulling_to(x: F32) -> Text {
   var world = World(1)
   world.grab(60)
   world.pull(x)
   run_for(edit world, 250ms)
-  advice(world)
+  usual_advice(world)
 }
 
 test "the coach tells a gentle drag from a hurried one, and from one that goes backward" {
-  expect advice(World(1)).starts_with("Press on the slab")
+  expect usual_advice(World(1)).starts_with("Press on the slab")
   expect advice_after_pulling_to(62).starts_with("Ease it")
   expect advice_after_pulling_to(100).starts_with("Too fast!")
   expect advice_after_pulling_to(58).starts_with("A band that goes backward")
@@ -21,7 +24,7 @@ test "a fast motor's ring isn't called hurried while a held one keeps it still" 
   var world = World(1)
   world.grab(30)
   run_for(edit world, 3s, sliders(motor: 40))
-  expect world.rail.rings.size == 2 and advice(world).starts_with("Ease it")
+  expect world.rail.rings.size == 2 and usual_advice(world).starts_with("Ease it")
 }
 
 test "the coach doesn't say that the saw is waiting for a band on a cold slab" {
@@ -29,7 +32,7 @@ test "the coach doesn't say that the saw is waiting for a band on a cold slab" {
   world.choose(:fair)
   run_until(edit world, it => it.is_still(), sliders(motor: 18))
   world.saw()
-  expect world.phase == :cooling and not advice(world).contains("band")
+  expect world.phase == :cooling and not usual_advice(world).contains("band")
 }
 
 test "all through the saw's wait, the coach speaks of a band just while there's a ring or a melt" {
@@ -42,7 +45,7 @@ test "all through the saw's wait, the coach speaks of a band just while there's 
   expect world.phase == :cooling
   while world.phase != :shelving {
     has_band = not world.rail.rings.is_empty() or world.furnace.slab.molten.has(true)
-    expect advice(world).contains("band") == has_band
+    expect usual_advice(world).contains("band") == has_band
     world.step(settings)
   }
 }

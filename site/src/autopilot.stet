@@ -3,6 +3,7 @@ import ./cells { cell_count, columns, rows }
 import ./rail { overrun }
 import ./world { World }
 
+// The claims say 10 on purpose, so that a slip in this constant can't change them too.
 const passes_per_slab = 10
 
 // This leaves solid crystal between even the widest bands.

@@ -6,13 +6,13 @@ import ./settings { Settings }
 // Where a slider stood all through a melt, in millimeters or in millimeters a second.
 pub type Dial = steady(Int) | mixed
 
-// `most_rings` is the most that were on the slab at once, which leaves out any beyond its ends.
+// `peak_rings` is the most that were on the slab at once, not counting any beyond its ends.
 pub type Melt {
   pub readonly is_first: Bool,
   pub readonly motor: Dial,
   pub readonly band: Dial,
   pub readonly is_by_hand: Bool = false,
-  pub readonly most_rings: Size = 0,
+  pub readonly peak_rings: Size = 0,
 }
   // Putting a slider back, or letting go, doesn't undo what was done.
   claim every method {
@@ -32,5 +32,5 @@ pub fn Melt.note_settings(edit self, settings: Settings) {
 
 pub fn Melt.note_rings(edit self, rail: Rail) {
   if rail.held() is not none { @is_by_hand = true }
-  @most_rings = max(@most_rings, rail.rings.count(ring => 0 <= ring.x <= F32(columns)))
+  @peak_rings = max(@peak_rings, rail.rings.count(ring => 0 <= ring.x <= F32(columns)))
 }

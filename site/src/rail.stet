@@ -3,7 +3,7 @@ import shading { clamp, mix }
 import ./cells { columns }
 import ./tempo { step_seconds }
 
-pub const most_rings = 5
+pub const ring_limit = 5
 
 // Rings start and finish this far beyond the slab's ends, where they melt nothing.
 pub const overrun: F32 = 12
@@ -26,7 +26,7 @@ pub data Ring { x: F32, drive: F32 = 0, speed: F32 = 0, power: F32 = 0, is_held:
 // The rings are in order from left to right. `hand` is where the held one is being pulled to, or
 // where the keyboard would take one.
 pub type Rail { pub readonly rings: List<Ring> = [], pub readonly hand: F32 = 0 }
-  claim @rings.size <= most_rings
+  claim @rings.size <= ring_limit
   claim @rings.count(ring => ring.is_held) <= 1
 
 pub fn Rail.new() -> Rail { Rail {} }
@@ -36,7 +36,7 @@ pub fn Rail.head_start(self) -> F32 { (@rings.first()?.x else finish) + overrun 
 
 pub fn Rail.held(self) -> Ring? { @rings.first_where(ring => ring.is_held) }
 
-pub fn Rail.can_send(self) -> Bool { @rings.size < most_rings and @head_start() >= spacing }
+pub fn Rail.can_send(self) -> Bool { @rings.size < ring_limit and @head_start() >= spacing }
 
 // Starts a ring from the left end, if there's room for one.
 pub fn Rail.send(edit self) {
@@ -44,7 +44,7 @@ pub fn Rail.send(edit self) {
 }
 
 fn Rail.add_ring(edit self, x: F32) {
-  proved require @rings.size < most_rings
+  proved require @rings.size < ring_limit
 
   @rings.insert(@rings.count(ring => ring.x < x), Ring { x })
 }
@@ -57,7 +57,7 @@ pub fn Rail.grab(edit self, x: F32) {
   @let_go()
   @pull(x)
   hand = @hand
-  if @rings.size < most_rings and @rings.all(ring => (ring.x - hand).abs() > reach) {
+  if @rings.size < ring_limit and @rings.all(ring => (ring.x - hand).abs() > reach) {
     @add_ring(hand)
   }
 

@@ -121,7 +121,7 @@ test "whatever the hand does, the rings stay few, in order and apart, and give t
       :second => step_and_check(edit rail, speed, 60)
     }
 
-    expect rail.rings.size <= most_rings and rail.rings.count(ring => ring.is_held) <= 1
+    expect rail.rings.size <= ring_limit and rail.rings.count(ring => ring.is_held) <= 1
     for index in 1..rail.rings.size {
       expect rail.rings[index].x - rail.rings[index - 1].x >= reach
     }

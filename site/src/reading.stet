@@ -100,7 +100,7 @@ pub fn Reading.fit(self, kind: Kind) -> Fit {
 // Just one ring swept the whole of a raw slab, at one Band and one Motor speed, and not by hand.
 spec fn is_textbook_pass(furnace: Furnace, melt: Melt) -> Bool {
   melt.is_first
-    and melt.most_rings <= 1
+    and melt.peak_rings <= 1
     and melt.motor != :mixed
     and melt.band != :mixed
     and not melt.is_by_hand
@@ -126,7 +126,7 @@ pub spec fn Reading.is_true_of(self, furnace: Furnace) -> Bool {
 fn fit_of(counts: Slices, kind: Kind, furnace: Furnace, melt: Melt) -> Fit {
   if not melt.is_first { return :missing(:later_melt) }
   if melt.is_by_hand { return :missing(:by_hand) }
-  if melt.most_rings > 1 { return :missing(:many_rings) }
+  if melt.peak_rings > 1 { return :missing(:many_rings) }
   if melt.motor == :mixed { return :missing(:mixed_motor) }
   :steady(band) = melt.band else return :missing(:mixed_band)
 

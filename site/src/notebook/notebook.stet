@@ -3,6 +3,7 @@ import json { Json }
 import ../reading { Reading }
 import ./renumbering { Renumbering }
 
+// The claims say 100 on purpose, so that a slip in this constant can't change them too.
 pub const capacity = 100
 
 // `slab` is the slab's number, and `is_automatic` says whether the autopilot was on.

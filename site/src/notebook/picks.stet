@@ -2,6 +2,7 @@
 import ./notebook { Entry }
 import ./renumbering { Renumbering }
 
+// The claim says 3 on purpose, so that a slip in this constant can't change it too.
 const most_picks = 3
 
 // The ids of the entries, in the order that they were picked. One may have left the notebook since.

@@ -147,6 +147,7 @@ test "wherever a touch begins and whichever way it goes, it scrolls or takes a r
   }
 }
 
+// A slider is always worked.
 test "a swipe that begins on any of the controls scrolls or works it, never both" {
   set_time_limit(5m)
   viewer = Viewer(width: 844, height: 340, is_phone: true)
@@ -160,5 +161,6 @@ test "a swipe that begins on any of the controls scrolls or works it, never both
     tab.finger_move(control, 5.0, 32.0)
     tab.finger_up()
     expect (tab.bounding_box(control) != place) != (tab.screen() != before)
+    if control is "Motor" | "Band" { expect tab.screen() != before }
   }
 }
